@@ -1,0 +1,13 @@
+# Notes
+
+## Open questions
+- **What is "an intervening event on the same object" when a sentence has several objects?** We take the strict reading. Between an order-sensitive sentence's first and last events, every event on any of its objects belongs to that sentence, whatever its action. So "Ana closed A, Ben reopened B, Ana closed B" stays three sentences, since "Ana closed A and B. Ben reopened B." would suggest that B is open.
+- **Should importance outrank the order of events?** SPEC.md orders sentences by importance, so it does. If closing matters more than reopening, a later reopening is told after every closing, or only counted. Order-sensitive actions of equal importance are told in the order that they happened, so give the same importance to actions that undo each other.
+
+## Rules that must always hold
+1. A sentence never says that someone did something that they didn't do: each of its actors did its action to each of its objects.
+2. Nothing is lost or told twice: each event is in exactly one sentence, or in the closing count.
+3. The events that come with a sentence are ones that it describes.
+4. An order-sensitive action is never merged across something else that happened to the same object.
+5. Something more important is never told after something less important, or left out in its favor.
+6. I am called "you", and nobody else is.
