@@ -3,5 +3,62 @@
 
 pub module
 
+import ./blocks
+import ./phrases
+
 // Somebody did something to something. All three are ids, which are compared exactly.
 pub data Event { actor: Text, action: Text, object: Text }
+
+pub data Wording { singular: Text, plural: Text }
+
+pub data Action {
+  // What goes between the actors and the objects, such as "has edited" and "have edited".
+  verb: Wording,
+  // What follows the objects, such as "as done" for the verb "marked".
+  ending: Text = "",
+}
+
+// Each of the actors did the action to each of the objects.
+pub data Sentence {
+  text: Text,
+  // These are ids, in the order that they first appear in the sentence's events.
+  actors: List<Text>,
+  action: Text,
+  objects: List<Text>,
+  // Positions in the list of events that was summarized, in rising order.
+  events: List<Size>,
+}
+
+pub data Summary { sentences: List<Sentence> }
+
+// Holds the id that couldn't be looked up.
+pub type Problem = unknown_action(Text)
+
+Problem is Shown {
+  fn text(self) -> Text {
+    match self {
+      :unknown_action(id) => "there is no wording for the action {id}"
+    }
+  }
+}
+
+// Summarizes events, which are given oldest first. `actions` is keyed by the events' action ids.
+pub fn summarize(events: [Event], actions: Map<Text, Action>) -> Summary fails Problem {
+  for event in events {
+    if not actions.has(event.action) { fail :unknown_action(event.action) }
+  }
+
+  groups = blocks.find_groups(events, List.filled_by(events.size, position => position))
+  Summary { sentences: groups.map(group => sentence_for(group, events, actions)) }
+}
+
+// Returns the whole summary as one paragraph of plain text.
+pub fn Summary.paragraph(self) -> Text { @sentences.map(sentence => sentence.text).join(" ") }
+
+fn sentence_for(group: [Size], events: [Event], actions: Map<Text, Action>) -> Sentence {
+  action = events[group[0]].action
+  actors = Set.of(group.map(position => events[position].actor)).into_list()
+  objects = Set.of(group.map(position => events[position].object)).into_list()
+  text = phrases.sentence(actors, actions[action], objects)
+  Sentence { text, actors, action, objects, events: group }
+}

@@ -1,4 +1,4 @@
-import ./activity { Event }
+import ./activity { Action, Event, Wording }
 
 // Reads events such as "Ana edit plan, Ben edit budget".
 pub fn events_of(text: Str) -> List<Event> {
@@ -6,4 +6,14 @@ pub fn events_of(text: Str) -> List<Event> {
     [actor, action, object] = entry.words().list() else panic("an event has three words")
     Event { actor, action, object }
   })
+}
+
+pub fn verb(word: Str) -> Wording { Wording { singular: word, plural: word } }
+
+pub fn sample_actions() -> Map<Text, Action> {
+  Map.of_pairs([
+    ("edit", Action { verb: verb("edited") }),
+    ("like", Action { verb: Wording { singular: "likes", plural: "like" } }),
+    ("finish", Action { verb: verb("marked"), ending: "as done" }),
+  ])
 }
