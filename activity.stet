@@ -5,6 +5,7 @@ pub module
 
 import ./blocks
 import ./phrases
+import ./runs
 
 // Somebody did something to something. All three are ids, which are compared exactly.
 pub data Event { actor: Text, action: Text, object: Text }
@@ -16,6 +17,9 @@ pub data Action {
   verb: Wording,
   // What follows the objects, such as "as done" for the verb "marked".
   ending: Text = "",
+  // Set this for an action such as closing or locking, where it matters what came before and after.
+  // Its events are never merged across another event on one of their objects.
+  is_order_sensitive: Bool = false,
 }
 
 // Each of the actors did the action to each of the objects.
@@ -48,12 +52,21 @@ pub fn summarize(events: [Event], actions: Map<Text, Action>) -> Summary fails P
     if not actions.has(event.action) { fail :unknown_action(event.action) }
   }
 
-  groups = blocks.find_groups(events, List.filled_by(events.size, position => position))
+  groups = find_groups(events, actions)
   Summary { sentences: groups.map(group => sentence_for(group, events, actions)) }
 }
 
 // Returns the whole summary as one paragraph of plain text.
 pub fn Summary.paragraph(self) -> Text { @sentences.map(sentence => sentence.text).join(" ") }
+
+fn find_groups(events: [Event], actions: Map<Text, Action>) -> List<List<Size>> {
+  var unordered = List<Size>()
+  for position, event in events {
+    if not actions[event.action].is_order_sensitive { unordered.push(position) }
+  }
+
+  runs.find_groups(events, actions) + blocks.find_groups(events, unordered)
+}
 
 fn sentence_for(group: [Size], events: [Event], actions: Map<Text, Action>) -> Sentence {
   action = events[group[0]].action

@@ -26,6 +26,11 @@ test "an action's ending follows its objects" {
   expect told("Ana finish a, Ana finish b") == "Ana marked a and b as done."
 }
 
+test "only an order-sensitive action is split by an event in between" {
+  expect told("Ana edit a, Cy like a, Ben edit a") == "Ana and Ben edited a. Cy likes a."
+  expect told("Ana close a, Cy like a, Ben close a") == "Ana closed a. Ben closed a. Cy likes a."
+}
+
 test "no events make no sentences" { expect summarize([], sample_actions()).paragraph() == "" }
 
 test "an action without wording is refused" {
