@@ -11,3 +11,8 @@
 4. An order-sensitive action is never merged across something else that happened to the same object.
 5. Something more important is never told after something less important, or left out in its favor.
 6. I am called "you", and nobody else is.
+
+## Other rules
+- Between actions of equal importance, order-sensitive sentences come first. The others follow by how many combinations of actor and object they tell, which repeats don't add to.
+- Of sentences that still tie, the newest are kept, and they're told oldest first. A sentence is as old as its first event.
+- With room for no sentences, the closing count reads "20 updates." and not "And 20 more updates."

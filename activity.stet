@@ -5,6 +5,7 @@ pub module
 
 import ./blocks
 import ./phrases
+import ./ranking
 import ./runs
 
 // Somebody did something to something. All three are ids, which are compared exactly.
@@ -20,6 +21,15 @@ pub data Action {
   // Set this for an action such as closing or locking, where it matters what came before and after.
   // Its events are never merged across another event on one of their objects.
   is_order_sensitive: Bool = false,
+  // Sentences about an action with a greater importance come first.
+  importance: Int = 0,
+}
+
+pub data Options {
+  // The events that don't fit in this many sentences go in the closing count.
+  max_sentences: Size = 5,
+  // What the closing count calls the events.
+  event_noun: Wording = Wording { singular: "update", plural: "updates" },
 }
 
 // Each of the actors did the action to each of the objects.
@@ -33,7 +43,11 @@ pub data Sentence {
   events: List<Size>,
 }
 
-pub data Summary { sentences: List<Sentence> }
+// Stands for the events that no sentence covers, as in "And 3 more updates."
+pub data ClosingCount { text: Text, events: List<Size> }
+
+// The most important sentence comes first. There's no closing count if nothing was left out.
+pub data Summary { sentences: List<Sentence>, closing_count: ClosingCount? }
 
 // Holds the id that couldn't be looked up.
 pub type Problem = unknown_action(Text)
@@ -47,17 +61,27 @@ Problem is Shown {
 }
 
 // Summarizes events, which are given oldest first. `actions` is keyed by the events' action ids.
-pub fn summarize(events: [Event], actions: Map<Text, Action>) -> Summary fails Problem {
+pub fn summarize(
+  events: [Event],
+  actions: Map<Text, Action>,
+  options: Options = Options {},
+) -> Summary fails Problem {
   for event in events {
     if not actions.has(event.action) { fail :unknown_action(event.action) }
   }
 
   groups = find_groups(events, actions)
-  Summary { sentences: groups.map(group => sentence_for(group, events, actions)) }
+  sentences = groups.map(group => sentence_for(group, events, actions))
+  (told, left_out) = ranking.choose(sentences, actions, options.max_sentences)
+  Summary { sentences: told, closing_count: closing_count_for(left_out, options) }
 }
 
 // Returns the whole summary as one paragraph of plain text.
-pub fn Summary.paragraph(self) -> Text { @sentences.map(sentence => sentence.text).join(" ") }
+pub fn Summary.paragraph(self) -> Text {
+  var texts = @sentences.map(sentence => sentence.text)
+  if @closing_count is some(count) { texts.push(count.text) }
+  texts.join(" ")
+}
 
 fn find_groups(events: [Event], actions: Map<Text, Action>) -> List<List<Size>> {
   var unordered = List<Size>()
@@ -74,4 +98,10 @@ fn sentence_for(group: [Size], events: [Event], actions: Map<Text, Action>) -> S
   objects = Set.of(group.map(position => events[position].object)).into_list()
   text = phrases.sentence(actors, actions[action], objects)
   Sentence { text, actors, action, objects, events: group }
+}
+
+fn closing_count_for(left_out: [Sentence], options: Options) -> ClosingCount? {
+  if left_out.is_empty() { return none }
+  events = left_out.flat_map(sentence => sentence.events).sorted()
+  ClosingCount { text: phrases.closing_count(events.size, options), events }
 }

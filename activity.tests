@@ -1,6 +1,8 @@
-import ./helpers { events_of, sample_actions }
+import ./helpers { events_of, sample_actions, verb }
 
-fn told(text: Str) -> Text { summarize(events_of(text), sample_actions()).paragraph() }
+fn told(text: Str, options: Options = Options {}) -> Text {
+  summarize(events_of(text), sample_actions(), options).paragraph()
+}
 
 test "a sentence comes with its actors, objects and events" {
   events = events_of("Ana edit budget, Cy like plan, Ben edit plan, Ben edit budget, Ana edit plan")
@@ -36,4 +38,51 @@ test "no events make no sentences" { expect summarize([], sample_actions()).para
 test "an action without wording is refused" {
   expect told("Ana edit a, Ana burn a") fails :unknown_action("burn")
   expect "{Problem.unknown_action("burn")}" == "there is no wording for the action burn"
+}
+
+test "an important action comes before a larger group" {
+  expect told("Ana edit a, Ben edit a, Cy mention Di") == "Cy mentioned Di. Ana and Ben edited a."
+}
+
+test "importance can be any Int" {
+  actions: Map<Text, Action> = Map.of_pairs([
+    ("edit", Action { verb: verb("edited"), importance: Int.min_value() }),
+    ("like", Action { verb: verb("liked"), importance: Int.max_value() }),
+  ])
+  expect summarize(events_of("Ana edit a, Ana like a"), actions).paragraph()
+    == "Ana liked a. Ana edited a."
+}
+
+test "a larger group comes first, and repeats don't make it larger" {
+  expect told("Cy edit b, Cy edit b, Cy edit b, Ana like a, Ben like a")
+    == "Ana and Ben like a. Cy edited b."
+}
+
+test "order-sensitive actions of equal importance are told as they happened" {
+  expect told("Ana close a, Ben reopen a, Cy reopen a, Ana close a")
+    == "Ana closed a. Ben and Cy reopened a. Ana closed a."
+}
+
+test "the latest change isn't left out in favor of one that it undid" {
+  expect told("Ana close a, Ben close a, Cy reopen a", Options { max_sentences: 1 })
+    == "Cy reopened a. And 2 more updates."
+}
+
+test "the closing count comes with its events" {
+  events = events_of("Ana like a, Ben edit b, Cy mention Di, Ana like a")
+  summary = summarize(events, sample_actions(), Options { max_sentences: 1 })
+  expect summary.closing_count == ClosingCount { text: "And 3 more updates.", events: [0, 1, 3] }
+}
+
+test "there is no closing count when everything fits" {
+  events = events_of("Ana like a, Ben edit b")
+  expect summarize(events, sample_actions(), Options { max_sentences: 2 }).closing_count is none
+  expect summarize([], sample_actions(), Options { max_sentences: 0 }).closing_count is none
+}
+
+test "the closing count uses the application's noun" {
+  event_noun = Wording { singular: "activity", plural: "activities" }
+  expect told("Ana like a, Ben edit b", Options { max_sentences: 1, event_noun })
+    == "Ben edited b. And 1 more activity."
+  expect told("Ana like a, Ben edit b", Options { max_sentences: 0, event_noun }) == "2 activities."
 }

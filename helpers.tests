@@ -15,6 +15,7 @@ pub fn sample_actions() -> Map<Text, Action> {
     ("edit", Action { verb: verb("edited") }),
     ("like", Action { verb: Wording { singular: "likes", plural: "like" } }),
     ("finish", Action { verb: verb("marked"), ending: "as done" }),
+    ("mention", Action { verb: verb("mentioned"), importance: 1 }),
     ("close", Action { verb: verb("closed"), is_order_sensitive: true }),
     ("reopen", Action { verb: verb("reopened"), is_order_sensitive: true }),
   ])
