@@ -16,3 +16,5 @@
 - Between actions of equal importance, order-sensitive sentences come first. The others follow by how many combinations of actor and object they tell, which repeats don't add to.
 - Of sentences that still tie, the newest are kept, and they're told oldest first. A sentence is as old as its first event.
 - With room for no sentences, the closing count reads "20 updates." and not "And 20 more updates."
+- The reader comes first in a list, takes the plural verb, and is "yourself" as an object only when they are the sole actor.
+- Names are shown exactly as given, even at the start of a sentence.

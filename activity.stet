@@ -8,7 +8,8 @@ import ./phrases
 import ./ranking
 import ./runs
 
-// Somebody did something to something. All three are ids, which are compared exactly.
+// Somebody did something to something. All three are ids, which are compared exactly. Actors and
+// objects share their ids, since a person can be either, so keep user 7 apart from document 7.
 pub data Event { actor: Text, action: Text, object: Text }
 
 pub data Wording { singular: Text, plural: Text }
@@ -26,6 +27,10 @@ pub data Action {
 }
 
 pub data Options {
+  // The id of the person who will read the summary, and is called "you".
+  reader: Text? = none,
+  // What to call each actor and object, by its id. If this is none, the ids themselves are shown.
+  names: Map<Text, Text>? = none,
   // The events that don't fit in this many sentences go in the closing count.
   max_sentences: Size = 5,
   // What the closing count calls the events.
@@ -50,12 +55,13 @@ pub data ClosingCount { text: Text, events: List<Size> }
 pub data Summary { sentences: List<Sentence>, closing_count: ClosingCount? }
 
 // Holds the id that couldn't be looked up.
-pub type Problem = unknown_action(Text)
+pub type Problem = unknown_action(Text) | unknown_name(Text)
 
 Problem is Shown {
   fn text(self) -> Text {
     match self {
       :unknown_action(id) => "there is no wording for the action {id}"
+      :unknown_name(id) => "there is no name for {id}"
     }
   }
 }
@@ -68,10 +74,12 @@ pub fn summarize(
 ) -> Summary fails Problem {
   for event in events {
     if not actions.has(event.action) { fail :unknown_action(event.action) }
+    if not options.can_name(event.actor) { fail :unknown_name(event.actor) }
+    if not options.can_name(event.object) { fail :unknown_name(event.object) }
   }
 
   groups = find_groups(events, actions)
-  sentences = groups.map(group => sentence_for(group, events, actions))
+  sentences = groups.map(group => sentence_for(group, events, actions, options))
   (told, left_out) = ranking.choose(sentences, actions, options.max_sentences)
   Summary { sentences: told, closing_count: closing_count_for(left_out, options) }
 }
@@ -83,6 +91,12 @@ pub fn Summary.paragraph(self) -> Text {
   texts.join(" ")
 }
 
+// Showing an id in place of a missing name could reveal something that's meant to stay private.
+fn Options.can_name(self, id: Str) -> Bool {
+  names = @names else return true
+  @reader == id or names.has(id)
+}
+
 fn find_groups(events: [Event], actions: Map<Text, Action>) -> List<List<Size>> {
   var unordered = List<Size>()
   for position, event in events {
@@ -92,11 +106,16 @@ fn find_groups(events: [Event], actions: Map<Text, Action>) -> List<List<Size>> 
   runs.find_groups(events, actions) + blocks.find_groups(events, unordered)
 }
 
-fn sentence_for(group: [Size], events: [Event], actions: Map<Text, Action>) -> Sentence {
+fn sentence_for(
+  group: [Size],
+  events: [Event],
+  actions: Map<Text, Action>,
+  options: Options,
+) -> Sentence {
   action = events[group[0]].action
   actors = Set.of(group.map(position => events[position].actor)).into_list()
   objects = Set.of(group.map(position => events[position].object)).into_list()
-  text = phrases.sentence(actors, actions[action], objects)
+  text = phrases.sentence(actors, actions[action], objects, options)
   Sentence { text, actors, action, objects, events: group }
 }
 

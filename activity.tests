@@ -86,3 +86,53 @@ test "the closing count uses the application's noun" {
     == "Ben edited b. And 1 more activity."
   expect told("Ana like a, Ben edit b", Options { max_sentences: 0, event_noun }) == "2 activities."
 }
+
+test "the reader is you, and comes first" {
+  options = Options { reader: "Ben" }
+  expect told("Ana edit a, Ben edit a", options) == "You and Ana edited a."
+  expect told("Ana mention Cy, Ana mention Ben", options) == "Ana mentioned you and Cy."
+  expect told("Ana edit a, ben edit a", options) == "Ana and ben edited a."
+}
+
+test "you takes the plural verb" {
+  expect told("Ben like a", Options { reader: "Ben" }) == "You like a."
+}
+
+test "a reader who acts alone on themselves is yourself" {
+  options = Options { reader: "Ben" }
+  expect told("Ben mention Ben", options) == "You mentioned yourself."
+  expect told("Ben mention Ben, Ana mention Ben", options) == "You and Ana mentioned you."
+}
+
+fn with_names() -> Options {
+  Options {
+    reader: "u1",
+    names: Map.of_pairs([
+      ("u1", "Ana"),
+      ("u2", "Ana"),
+      ("u3", "Ana"),
+      ("d1", "the plan"),
+      ("d2", "the budget"),
+    ]),
+  }
+}
+
+test "someone with the reader's name isn't you" {
+  expect told("u2 edit d1, u1 edit d1", with_names()) == "You and Ana edited the plan."
+}
+
+test "two people with one name aren't taken for one" {
+  expect told("u2 edit d1, u3 edit d2", with_names())
+    == "Ana edited the plan. Ana edited the budget."
+}
+
+test "a missing name is refused, even if it wouldn't be shown" {
+  options = Options { ..with_names(), max_sentences: 0 }
+  expect told("u9 edit d1", options) fails :unknown_name("u9")
+  expect told("u2 edit d9", options) fails :unknown_name("d9")
+  expect "{Problem.unknown_name("u9")}" == "there is no name for u9"
+}
+
+test "the reader needs no name" {
+  expect told("u9 edit d1", Options { ..with_names(), reader: "u9" }) == "You edited the plan."
+}

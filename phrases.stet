@@ -2,10 +2,13 @@
 
 import ./activity { Action, Options, Wording }
 
-pub fn sentence(actors: [Text], action: Action, objects: [Text]) -> Text {
-  verb = form_for(actors.size, action.verb)
+pub fn sentence(actors: [Text], action: Action, objects: [Text], options: Options) -> Text {
+  is_reader_alone = actors.size == 1 and options.reader == actors[0]
+  who = listed(actors, "You", options)
+  verb = if is_reader_alone { action.verb.plural } else { form_for(actors.size, action.verb) }
+  what = listed(objects, if is_reader_alone { "yourself" } else { "you" }, options)
   ending = if action.ending.is_empty() { "" } else { " {action.ending}" }
-  "{joined(actors)} {verb} {joined(objects)}{ending}."
+  "{who} {verb} {what}{ending}."
 }
 
 pub fn closing_count(count: Size, options: Options) -> Text {
@@ -16,6 +19,17 @@ pub fn closing_count(count: Size, options: Options) -> Text {
 
 fn form_for(count: Size, wording: Wording) -> Str {
   if count == 1 { wording.singular } else { wording.plural }
+}
+
+// Names some actors or objects. If the reader is among them, the pronoun comes first.
+fn listed(ids: [Text], pronoun: Str, options: Options) -> Text {
+  var names = ids.filter(id => options.reader != id).map(id => name_of(id, options))
+  if ids.any(id => options.reader == id) { names.insert(0, pronoun) }
+  joined(names)
+}
+
+fn name_of(id: Str, options: Options) -> Text {
+  if options.names is some(names) { names[id] } else { id }
 }
 
 // Returns "a", "a and b" or "a, b and c".
