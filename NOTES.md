@@ -18,3 +18,4 @@
 - With room for no sentences, the closing count reads "20 updates." and not "And 20 more updates."
 - The reader comes first in a list, takes the plural verb, and is "yourself" as an object only when they are the sole actor.
 - Names are shown exactly as given, even at the start of a sentence.
+- A list that's cut short never ends in "1 other", and never hides the reader among the others.

@@ -19,12 +19,17 @@ pub data Action {
   verb: Wording,
   // What follows the objects, such as "as done" for the verb "marked".
   ending: Text = "",
+  // What a long list calls the objects that it doesn't name, such as "other documents".
+  other_objects: Text = "others",
   // Set this for an action such as closing or locking, where it matters what came before and after.
   // Its events are never merged across another event on one of their objects.
   is_order_sensitive: Bool = false,
   // Sentences about an action with a greater importance come first.
   importance: Int = 0,
 }
+
+// A list that's cut short needs room for one name and the count of the others.
+pub type NameLimit = Int where it >= 2
 
 pub data Options {
   // The id of the person who will read the summary, and is called "you".
@@ -33,6 +38,8 @@ pub data Options {
   names: Map<Text, Text>? = none,
   // The events that don't fit in this many sentences go in the closing count.
   max_sentences: Size = 5,
+  // A longer list of actors or objects is cut to this many parts, as in "Ana, Ben and 7 others".
+  max_names: NameLimit = 3,
   // What the closing count calls the events.
   event_noun: Wording = Wording { singular: "update", plural: "updates" },
 }
@@ -40,7 +47,8 @@ pub data Options {
 // Each of the actors did the action to each of the objects.
 pub data Sentence {
   text: Text,
-  // These are ids, in the order that they first appear in the sentence's events.
+  // These are ids, in the order that they first appear in the sentence's events. They include any
+  // that the text only counts.
   actors: List<Text>,
   action: Text,
   objects: List<Text>,

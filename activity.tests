@@ -136,3 +136,20 @@ test "a missing name is refused, even if it wouldn't be shown" {
 test "the reader needs no name" {
   expect told("u9 edit d1", Options { ..with_names(), reader: "u9" }) == "You edited the plan."
 }
+
+test "a long list is cut short, and the sentence still has every id" {
+  events = events_of("Ana like a, Ben like a, Cy like a, Di like a")
+  sentence = summarize(events, sample_actions()).sentences[0]
+  expect sentence.text == "Ana, Ben and 2 others like a."
+  expect sentence.actors == ["Ana", "Ben", "Cy", "Di"]
+}
+
+test "the action says what its other objects are called" {
+  expect told("Ana edit a, Ana edit b, Ana edit c", Options { max_names: 2 })
+    == "Ana edited a and 2 other documents."
+}
+
+test "the reader is never one of the others" {
+  expect told("Ana like a, Ben like a, Cy like a", Options { reader: "Cy", max_names: 2 })
+    == "You and 2 others like a."
+}

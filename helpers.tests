@@ -12,7 +12,7 @@ pub fn verb(word: Str) -> Wording { Wording { singular: word, plural: word } }
 
 pub fn sample_actions() -> Map<Text, Action> {
   Map.of_pairs([
-    ("edit", Action { verb: verb("edited") }),
+    ("edit", Action { verb: verb("edited"), other_objects: "other documents" }),
     ("like", Action { verb: Wording { singular: "likes", plural: "like" } }),
     ("finish", Action { verb: verb("marked"), ending: "as done" }),
     ("mention", Action { verb: verb("mentioned"), importance: 1 }),

@@ -4,9 +4,10 @@ import ./activity { Action, Options, Wording }
 
 pub fn sentence(actors: [Text], action: Action, objects: [Text], options: Options) -> Text {
   is_reader_alone = actors.size == 1 and options.reader == actors[0]
-  who = listed(actors, "You", options)
+  who = listed(actors, "You", "others", options)
   verb = if is_reader_alone { action.verb.plural } else { form_for(actors.size, action.verb) }
-  what = listed(objects, if is_reader_alone { "yourself" } else { "you" }, options)
+  what =
+    listed(objects, if is_reader_alone { "yourself" } else { "you" }, action.other_objects, options)
   ending = if action.ending.is_empty() { "" } else { " {action.ending}" }
   "{who} {verb} {what}{ending}."
 }
@@ -22,9 +23,15 @@ fn form_for(count: Size, wording: Wording) -> Str {
 }
 
 // Names some actors or objects. If the reader is among them, the pronoun comes first.
-fn listed(ids: [Text], pronoun: Str, options: Options) -> Text {
+fn listed(ids: [Text], pronoun: Str, others: Str, options: Options) -> Text {
   var names = ids.filter(id => options.reader != id).map(id => name_of(id, options))
   if ids.any(id => options.reader == id) { names.insert(0, pronoun) }
+  if names.size > options.max_names {
+    // The count takes a name's place, so it stands for at least two, and is always plural.
+    names.truncate(options.max_names - 1)
+    names.push("{(ids.size - names.size).with_commas()} {others}")
+  }
+
   joined(names)
 }
 
