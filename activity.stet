@@ -6,6 +6,7 @@ pub module
 import ./blocks
 import ./phrases
 import ./ranking
+import ./rules
 import ./runs
 
 // Somebody did something to something. All three are ids, which are compared exactly. Actors and
@@ -80,6 +81,17 @@ pub fn summarize(
   actions: Map<Text, Action>,
   options: Options = Options {},
 ) -> Summary fails Problem {
+  claim if succeeds { rules.covers_each_once(result, events.size) }
+  claim if succeeds {
+    every sentence in result.sentences {
+      rules.is_true(sentence, events)
+        and rules.describes_its_events(sentence, events)
+        and if actions[sentence.action].is_order_sensitive {
+          rules.is_uninterrupted(sentence, events)
+        }
+    }
+  }
+
   for event in events {
     if not actions.has(event.action) { fail :unknown_action(event.action) }
     if not options.can_name(event.actor) { fail :unknown_name(event.actor) }
@@ -89,7 +101,9 @@ pub fn summarize(
   groups = find_groups(events, actions)
   sentences = groups.map(group => sentence_for(group, events, actions, options))
   (told, left_out) = ranking.choose(sentences, actions, options.max_sentences)
-  Summary { sentences: told, closing_count: closing_count_for(left_out, options) }
+  summary = Summary { sentences: told, closing_count: closing_count_for(left_out, options) }
+  if not rules.is_honest(summary, events, actions) { panic("the summary misstates its events") }
+  summary
 }
 
 // Returns the whole summary as one paragraph of plain text.

@@ -1,0 +1,69 @@
+// Summarizes about 100,000 events in each of the shapes that are hardest to group, and prints the
+// times.
+
+import activity { Action, Event, Options, Wording }
+import random
+
+const count = 100_000
+
+fn event(actor: Int, action: Str, object: Int) -> Event {
+  Event { actor: "user {actor}", action, object: "item {object}" }
+}
+
+fn action(verb: Str, is_order_sensitive: Bool) -> Action {
+  Action { verb: Wording { singular: verb, plural: verb }, is_order_sensitive }
+}
+
+fn random_events(action_id: Str, actors: Size, objects: Size) -> List<Event> {
+  var rng = random.new(1)
+  List.filled_by(count, _ => event(rng.below(actors), action_id, rng.below(objects)))
+}
+
+// Every run starts before any ends, and each is cut off before the next one ends, so none can
+// merge.
+fn overlapping_runs() -> List<Event> {
+  var events = List.filled_by(count / 3, object => event(0, "close", object))
+  for object in 0..count / 3 {
+    events.extend([event(0, "close", object), event(1, "like", object)])
+  }
+
+  events
+}
+
+fn check(shape: Str, events: [Event], expected_sentences: Size? = none) {
+  actions: Map<Text, Action> =
+    Map.of_pairs([("like", action("liked", false)), ("close", action("closed", true))])
+  start = Clock.monotonic()
+  summary = activity.summarize(events, actions, Options { max_sentences: events.size })
+  Console.print("{shape}: {summary.sentences.size} sentences in {Clock.monotonic() - start}")
+  if summary.sentences.sum(sentence => sentence.events.size) != events.size {
+    panic("events were lost")
+  }
+
+  if expected_sentences is some(size) and summary.sentences.size != size {
+    panic("expected {size} sentences")
+  }
+}
+
+fn main() {
+  for action_id in ["like", "close"] {
+    check("{action_id}, one object", List.filled_by(count, n => event(n, action_id, 0)), 1)
+    check("{action_id}, one actor", List.filled_by(count, n => event(0, action_id, n)), 1)
+    check(
+      "{action_id}, full grid",
+      List.filled_by(count, n => event(n / 250, action_id, n % 250)),
+      1,
+    )
+    check("{action_id}, nothing shared", List.filled_by(count, n => event(n, action_id, n)), count)
+    check("{action_id}, sparse", random_events(action_id, 20_000, 20_000))
+    check("{action_id}, dense", random_events(action_id, 300, 300))
+    check("{action_id}, crowd", random_events(action_id, 12_000, 20))
+  }
+
+  check(
+    "taking turns",
+    List.filled_by(count, n => event(0, if n % 2 == 0 { "close" } else { "like" }, 0)),
+    count / 2 + 1,
+  )
+  check("overlapping runs", overlapping_runs(), count / 3 + 1)
+}
