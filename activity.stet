@@ -83,13 +83,7 @@ pub fn summarize(
 ) -> Summary fails Problem {
   claim if succeeds { rules.covers_each_once(result, events.size) }
   claim if succeeds {
-    every sentence in result.sentences {
-      rules.is_true(sentence, events)
-        and rules.describes_its_events(sentence, events)
-        and if actions[sentence.action].is_order_sensitive {
-          rules.is_uninterrupted(sentence, events)
-        }
-    }
+    every sentence in result.sentences { rules.is_faithful(sentence, events, actions) }
   }
 
   for event in events {

@@ -42,6 +42,14 @@ pub spec fn is_uninterrupted(sentence: Sentence, events: [Event]) -> Bool {
   }
 }
 
+// The three rules above, of which the last only applies to an order-sensitive action.
+pub spec fn is_faithful(sentence: Sentence, events: [Event], actions: Map<Text, Action>) -> Bool {
+  action = actions.get(sentence.action) else return false
+  is_true(sentence, events)
+    and describes_its_events(sentence, events)
+    and (not action.is_order_sensitive or is_uninterrupted(sentence, events))
+}
+
 // The sentences and the closing count have each event exactly once, and nothing else.
 pub spec fn covers_each_once(summary: Summary, event_count: Int) -> Bool {
   counted = if summary.closing_count is some(count) { count.events[..] } else { [] }
@@ -54,27 +62,27 @@ pub spec fn covers_each_once(summary: Summary, event_count: Int) -> Bool {
 pub fn is_honest(summary: Summary, events: [Event], actions: Map<Text, Action>) -> Bool {
   claim if result { covers_each_once(summary, events.size) }
   claim if result {
-    every sentence in summary.sentences {
-      is_true(sentence, events)
-        and describes_its_events(sentence, events)
-        and if actions[sentence.action].is_order_sensitive { is_uninterrupted(sentence, events) }
-    }
+    every sentence in summary.sentences { is_faithful(sentence, events, actions) }
   }
 
   if not check_coverage(summary, events.size) { return false }
   timelines = timelines_of(events)
-  for sentence in summary.sentences {
-    if not (check_events(sentence, events) and check_combinations(sentence, events)) {
-      return false
-    }
+  summary.sentences.all(sentence => check_sentence(sentence, events, actions, timelines))
+}
 
-    if actions[sentence.action].is_order_sensitive
-        and not check_order(sentence, events, timelines) {
-      return false
-    }
-  }
+fn check_sentence(
+  sentence: Sentence,
+  events: [Event],
+  actions: Map<Text, Action>,
+  timelines: Timelines,
+) -> Bool {
+  proved require are_timelines(timelines, events, events.size)
+  claim if result { is_faithful(sentence, events, actions) }
 
-  true
+  action = actions.get(sentence.action) else return false
+  check_events(sentence, events)
+    and check_combinations(sentence, events)
+    and (not action.is_order_sensitive or check_order(sentence, events, timelines))
 }
 
 fn check_coverage(summary: Summary, event_count: Size) -> Bool {
