@@ -81,6 +81,16 @@ pub fn summarize(
   actions: Map<Text, Action>,
   options: Options = Options {},
 ) -> Summary fails Problem {
+  claim succeeds == every event in events {
+    actions.has(event.action) and options.can_name(event.actor) and options.can_name(event.object)
+  }
+
+  claim if succeeds { result.sentences.size <= options.max_sentences }
+  claim if succeeds and result.closing_count is not none {
+    result.sentences.size == options.max_sentences
+  }
+
+  claim if succeeds { ranking.is_most_important_first(result.sentences, actions) }
   claim if succeeds { rules.covers_each_once(result, events.size) }
   claim if succeeds {
     every sentence in result.sentences { rules.is_faithful(sentence, events, actions) }
@@ -109,6 +119,8 @@ pub fn Summary.paragraph(self) -> Text {
 
 // Showing an id in place of a missing name could reveal something that's meant to stay private.
 fn Options.can_name(self, id: Str) -> Bool {
+  claim result == if @names is some(given) { given.has(id) or @reader == id } else { true }
+
   names = @names else return true
   @reader == id or names.has(id)
 }
