@@ -15,6 +15,8 @@ type Run { positions: List<Size>, span: Span, quiet: Span }
 // Splits the events of order-sensitive actions into groups, each of which is a rising list of
 // positions. The other events are left out, but can still come between these.
 pub fn find_groups(events: [Event], actions: Map<Text, Action>) -> List<List<Size>> {
+  require events.all(event => actions.has(event.action))
+
   var runs_by_kind = Map<(Text, List<Text>), List<Run>>()
   for run in take runs_in(events) {
     action = events[run.span.first].action
