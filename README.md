@@ -1,3 +1,75 @@
 # activity
 
-Condenses who-did-what records into a few sentences, without implying anything that didn't happen.
+A Stet package that condenses who-did-what records into a few sentences, without implying anything that didn't happen. It joins events only when every actor did the same thing to every object, puts the most important sentence first, and calls the reader "you".
+
+Add it with `stet add PATH/TO/THIS/FOLDER feed/activity`, and then:
+
+```stet
+import feed/activity { Action, Event, Options, Wording }
+
+fn main() {
+  actions: Map<Text, Action> = Map.of_pairs([
+    ("edit", Action { verb: Wording { singular: "edited", plural: "edited" } }),
+    ("like", Action { verb: Wording { singular: "likes", plural: "like" }, importance: -1 }),
+  ])
+
+  // Oldest first.
+  events = [
+    Event { actor: "Ana", action: "edit", object: "the budget" },
+    Event { actor: "Ben", action: "edit", object: "the plan" },
+    Event { actor: "Cy", action: "like", object: "the plan" },
+    Event { actor: "Ben", action: "edit", object: "the budget" },
+    Event { actor: "Ana", action: "edit", object: "the plan" },
+  ]
+
+  summary = activity.summarize(events, actions, Options { reader: "Ben", max_sentences: 1 })
+  Console.print(summary.paragraph())  // You and Ana edited the budget and the plan. And 1 more update.
+  Console.print("{summary.sentences[0].events}")  // [0, 1, 3, 4]
+}
+```
+
+demo/main.stet is a longer program, with order-sensitive actions. Build it with `stet build demo/main.stet -o tmp/demo`.
+
+## What goes in
+An `Event` holds three ids. Actors and objects share their ids, so that "Ana mentioned you" works. If users and documents are numbered separately, write ids such as `user:7` and `doc:7`.
+
+| `Action` field | Default | What it's for |
+|-|-|-|
+| `verb` | | The singular and the plural, as in "has edited" and "have edited" |
+| `ending` | `""` | What follows the objects, as in "marked the plan **as done**" |
+| `other_objects` | `"others"` | The end of a long list, as in "the plan and 4 **other documents**" |
+| `importance` | `0` | Greater comes first |
+| `is_order_sensitive` | `false` | Never merge this action across another event on one of its objects |
+
+Give order-sensitive actions that undo each other, such as locking and unlocking, the same importance. They're then told in the order that they happened, and the latest is the last to be left out.
+
+| `Options` field | Default | What it's for |
+|-|-|-|
+| `reader` | `none` | The id of the person to call "you" |
+| `names` | `none` | A Map from ids to what to call them. With none, the ids are shown |
+| `max_sentences` | `5` | Events that don't fit go in the closing count |
+| `max_names` | `3` | A longer list is cut short, as in "Ana, Ben and 7 others". At least 2 |
+| `event_noun` | update, updates | What the closing count calls events |
+
+## What comes out
+A `Summary` has `sentences`, an optional `closing_count`, and `paragraph()` to join their texts. Each sentence and the closing count has its `text` and its `events`, which are positions in your list. A sentence also has the ids of its `actors`, `action` and `objects`. The text is plain English, so escape it before you put it in HTML.
+
+`summarize` fails with `:unknown_action(id)` if an action has no wording, and with `:unknown_name(id)` if `names` is given and lacks an actor or object other than the reader.
+
+The grouping is greedy, so it may not find the fewest sentences. In test/large.stet, 100,000 events take under 0.4 s in most shapes. The slowest, at about 3 s, has 12,000 people who each like a different mix of the same 20 things, where time grows with the square of the crowd.
+
+## How sure you can be
+**Proved**, of every call that doesn't panic:
+- Sentences about more important actions come first.
+- There are at most `max_sentences`, and there's only a closing count once they're all used.
+- A call fails exactly when an action or a name is missing.
+
+**Checked on every call.** The grouping isn't proved, but its result goes through a check, and `summarize` would panic sooner than return a summary that fails it. The check is proved to pass only summaries in which:
+- Each of a sentence's `actors` did its `action` to each of its `objects`, and its `events` are such events.
+- Each event is in exactly one sentence or in the closing count.
+- Between an order-sensitive sentence's first and last events, every event on its objects is one of its own.
+
+**Only tested**, by examples, generated histories and exhaustive small ones:
+- That the check never fires, and that no two sentences could have been one.
+- The text: that it names the sentence's actors and objects, "you", plurals and counts.
+- That nothing is left out in favor of something less important, and the order within one importance.
