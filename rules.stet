@@ -67,7 +67,14 @@ pub fn is_honest(summary: Summary, events: [Event], actions: Map<Text, Action>) 
 
   if not check_coverage(summary, events.size) { return false }
   timelines = timelines_of(events)
-  summary.sentences.all(sentence => check_sentence(sentence, events, actions, timelines))
+  for index, sentence in summary.sentences {
+    // The prover finds this by itself, but takes far longer.
+    invariant every checked in summary.sentences[..index] { is_faithful(checked, events, actions) }
+
+    if not check_sentence(sentence, events, actions, timelines) { return false }
+  }
+
+  true
 }
 
 fn check_sentence(
