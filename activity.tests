@@ -153,3 +153,22 @@ test "the reader is never one of the others" {
   expect told("Ana like a, Ben like a, Cy like a", Options { reader: "Cy", max_names: 2 })
     == "You and 2 others like a."
 }
+
+fn admirers(count: Size) -> List<Event> {
+  List.filled_by(count, n => Event { actor: "user{n}", action: "like", object: "a" })
+}
+
+test "a list that's cut short counts everyone that it doesn't name" {
+  expect summarize(admirers(100), sample_actions()).paragraph()
+    == "user0, user1 and 98 others like a."
+}
+
+test "counts have commas between the thousands" {
+  events = admirers(1234) + events_of("Cy mention Di")
+  expect summarize(events, sample_actions()).paragraph()
+    == "Cy mentioned Di. user0, user1 and 1,232 others like a."
+  expect summarize(events, sample_actions(), Options { max_sentences: 1 }).paragraph()
+    == "Cy mentioned Di. And 1,234 more updates."
+  expect summarize(events, sample_actions(), Options { max_sentences: 0 }).paragraph()
+    == "1,235 updates."
+}

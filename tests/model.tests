@@ -1,12 +1,12 @@
 // Judges summaries by the rules in NOTES.md, in the plainest way. It shares no code with the
 // package.
 
-import activity { Event, Options, Sentence, Summary, summarize }
+import activity { Event, Options, Sentence, Summary, Wording, summarize }
 import ../helpers { sample_actions }
 
 // With few of each, generated events often overlap. Ana is both an actor and an object.
 type Who = ana | ben | cy | di
-type Did = edit_it | like | mention | close | reopen
+type Did = edit_it | like | finish | mention | close | reopen
 type What = plan | budget | ana | notes
 
 fn event_for(who: Who, did: Did, what: What) -> Event {
@@ -42,22 +42,48 @@ fn can_be_one_sentence(events: [Event], positions: [Size]) -> Bool {
   true
 }
 
-// Reads "you and ana" back as ids.
-fn ids_in(list: Str, reader: Text) -> List<Text> {
-  names = list.replace(" and ", ", ").split_text(", ").map(name => copy name)
-  expect not names.has(reader)
-  names
-    .map(name => if name is "You" | "you" | "yourself" { copy reader } else { copy name })
-    .sorted()
+// Splits "a, b and c" into its parts.
+fn parts_of(list: Str) -> List<Text> {
+  (start, last) = list.cut_text(" and ")
+  var parts = start.split_text(", ").map(part => copy part)
+  if last is some(part) { parts.push(part) } else { expect parts.size == 1 }
+  parts
 }
 
-fn expect_text_matches(sentence: Sentence, reader: Str) {
-  wording = sample_actions()[sentence.action].verb
-  is_singular = sentence.actors.size == 1 and sentence.actors[0] != reader
-  verb = if is_singular { wording.singular } else { wording.plural }
-  (who, what) = sentence.text.trim_suffix(".").cut_text(" {verb} ")
-  expect ids_in(who, reader) == sentence.actors.sorted()
-  expect ids_in(what else panic("no verb"), reader) == sentence.objects.sorted()
+// Reads a list such as "you, ana and 2 others" as a person would, and compares it with the ids.
+fn expect_list_matches(list: Str, ids: [Text], pronoun: Str, others: Str, options: Options) {
+  var parts = parts_of(list), unread = copy ids
+  expect parts.size == min(ids.size, options.max_names)
+  if ids.find_where(id => options.reader == id) is some(index) {
+    expect parts.remove(0) == pronoun
+    unread.remove(index)
+  }
+
+  for part in parts {
+    (number, noun) = part.cut(' ')
+    if number.to_int() is some(count) {
+      expect count == unread.size and count >= 2 and noun == others
+      unread.clear()
+    } else {
+      id = unread.remove(0)
+      expect part == if options.names is some(names) { names[id] } else { id }
+    }
+  }
+
+  expect unread.is_empty()
+}
+
+fn expect_text_matches(sentence: Sentence, options: Options) {
+  action = sample_actions()[sentence.action]
+  is_by_reader = sentence.actors.all(actor => options.reader == actor)
+  is_singular = sentence.actors.size == 1 and not is_by_reader
+  verb = if is_singular { action.verb.singular } else { action.verb.plural }
+  ending = if sentence.action == "finish" { " as done." } else { "." }
+  (who, rest) = sentence.text.cut_text(" {verb} ")
+  what = (rest else panic("no verb")).strip_suffix(ending) else panic("no ending")
+  pronoun = if is_by_reader { "yourself" } else { "you" }
+  expect_list_matches(who, sentence.actors, "You", "others", options)
+  expect_list_matches(what, sentence.objects, pronoun, action.other_objects, options)
 }
 
 fn expect_honest(events: [Event], sentence: Sentence) {
@@ -72,10 +98,14 @@ fn expect_honest(events: [Event], sentence: Sentence) {
   expect sentence.actors == actors and sentence.objects == objects
 }
 
-fn expect_covered_once(events: [Event], summary: Summary) {
+fn expect_covered_once(events: [Event], summary: Summary, options: Options) {
   var covered = summary.sentences.flat_map(sentence => sentence.events)
   if summary.closing_count is some(count) {
-    expect count.text.contains("{count.events.size} ") and not count.events.is_empty()
+    size = count.events.size
+    noun = if size == 1 { options.event_noun.singular } else { options.event_noun.plural }
+    expect size > 0 and count.events.is_sorted()
+    expect count.text.replace(",", "")
+      == if summary.sentences.is_empty() { "{size} {noun}." } else { "And {size} more {noun}." }
     covered.extend(count.events)
   }
 
@@ -100,14 +130,17 @@ fn expect_fair_to_leave_out(events: [Event], sentence: Sentence, left_out: Size)
 }
 
 fn expect_rules_hold(events: [Event], max_sentences: Size) {
-  summary =
-    summarize(events, sample_actions(), Options { reader: "ana", max_sentences, max_names: 9 })
-  expect_covered_once(events, summary)
-  expect summary.sentences.size <= max_sentences
-  expect summary.closing_count is none or summary.sentences.size == max_sentences
+  expect_rules_hold_with(events, Options { reader: "ana", max_sentences, max_names: 9 })
+}
+
+fn expect_rules_hold_with(events: [Event], options: Options) {
+  summary = summarize(events, sample_actions(), options)
+  expect_covered_once(events, summary, options)
+  expect summary.sentences.size <= options.max_sentences
+  expect summary.closing_count is none or summary.sentences.size == options.max_sentences
   for index, sentence in summary.sentences {
     expect_honest(events, sentence)
-    expect_text_matches(sentence, "ana")
+    expect_text_matches(sentence, options)
     for later in summary.sentences[index + 1..] { expect_good_pair(events, sentence, later) }
     if summary.closing_count is some(count) {
       for position in count.events { expect_fair_to_leave_out(events, sentence, position) }
@@ -119,6 +152,58 @@ test "the rules hold for any events and any limit" (steps: List<(Who, Did, What)
   events = steps.map(((who, did, what)) => event_for(who, did, what))
   expect_rules_hold(events, limit)
   expect_rules_hold(events, events.size)
+}
+
+// Ana and Di have the same name, and Cy's name is Ben's id.
+fn display_names() -> Map<Text, Text> {
+  Map.of_pairs([
+    ("ana", "Ana B."),
+    ("ben", "Benoît"),
+    ("cy", "ben"),
+    ("di", "Ana B."),
+    ("plan", "the plan"),
+    ("budget", "the budget"),
+    ("notes", "your notes"),
+  ])
+}
+
+type FewSentences = Int where 0 <= it <= 12
+type FewNames = Int where 2 <= it <= 4
+type Style { reader: Who?, has_names: Bool, max_sentences: FewSentences, max_names: FewNames }
+
+test "the rules hold for any reader, names and limits" (
+  steps: List<(Who, Did, What)>,
+  style: Style,
+) {
+  options = Options {
+    reader: style.reader.map(who => copy who.name),
+    names: if style.has_names { display_names() } else { none },
+    max_sentences: style.max_sentences,
+    max_names: style.max_names,
+    event_noun: Wording { singular: "reply", plural: "replies" },
+  }
+
+  expect_rules_hold_with(steps.map(((who, did, what)) => event_for(who, did, what)), options)
+}
+
+// The same people are the actors and the objects, so the reader may be in both lists, one or
+// neither.
+test "lists of every length are told right, wherever the reader is in them" {
+  people = List.filled_by(7, n => "user{n}")
+  names = Map.of(people, id => (id, id.upper_ascii()))
+  for actors in 1..=6 {
+    for objects in 1..=6 {
+      events = people[..actors].flat_map(actor => {
+        people[..objects].map(object => Event { actor, action: "edit", object })
+      })
+
+      for reader in people {
+        for max_names in 2..=5 {
+          expect_rules_hold_with(events, Options { reader, names, max_names })
+        }
+      }
+    }
+  }
 }
 
 test "the rules hold when nearly everything is order-sensitive" (steps: List<(Bool, u8, What)>) {
