@@ -58,6 +58,14 @@ test "a larger group comes first, and repeats don't make it larger" {
     == "Ana and Ben like a. Cy edited b."
 }
 
+test "a group's size is its combinations of actor and object" {
+  pair = "Ana like a, Ben like a"
+  row = "Cy edit b, Cy edit c, Cy edit d"
+  grid = "Di finish e, Di finish f, Ed finish e, Ed finish f"
+  expect told("{pair}, {row}, {grid}")
+    == "Di and Ed marked e and f as done. Cy edited b, c and d. Ana and Ben like a."
+}
+
 test "order-sensitive actions of equal importance are told as they happened" {
   expect told("Ana close a, Ben reopen a, Cy reopen a, Ana close a")
     == "Ana closed a. Ben and Cy reopened a. Ana closed a."

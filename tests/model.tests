@@ -112,8 +112,32 @@ fn expect_covered_once(events: [Event], summary: Summary, options: Options) {
   expect covered.sorted() == List.filled_by(events.size, position => position)
 }
 
+// Greater comes first. It counts the different events, and doesn't look at the sentence's own
+// lists.
+fn rank(events: [Event], sentence: Sentence) -> (Int, Int) {
+  different = Set.of(sentence.events.map(position => events[position])).size
+  (
+    importance(sentence.action),
+    if is_sensitive(sentence.action) { Int.max_value() } else { different },
+  )
+}
+
+// A limit only takes sentences away: those of the lowest rank, and among those the oldest.
+fn expect_best_are_kept(events: [Event], summary: Summary, options: Options) {
+  all = summarize(events, sample_actions(), Options {
+    ..options,
+    max_sentences: events.size,
+  }).sentences
+
+  best = all.sorted_by(sentence => (rank(events, sentence), sentence.events[0]))
+  expect summary.sentences
+    == all.filter(sentence => best.last_items(options.max_sentences).has(sentence))
+}
+
 fn expect_good_pair(events: [Event], earlier: Sentence, later: Sentence) {
   expect importance(earlier.action) >= importance(later.action)
+  expect rank(events, earlier) >= rank(events, later)
+  expect rank(events, earlier) != rank(events, later) or earlier.events[0] < later.events[0]
   expect not can_be_one_sentence(events, earlier.events + later.events)
   if not (is_sensitive(earlier.action) and is_sensitive(later.action)) { return }
   for a in earlier.events {
@@ -138,6 +162,7 @@ fn expect_rules_hold_with(events: [Event], options: Options) {
   expect_covered_once(events, summary, options)
   expect summary.sentences.size <= options.max_sentences
   expect summary.closing_count is none or summary.sentences.size == options.max_sentences
+  if summary.closing_count is not none { expect_best_are_kept(events, summary, options) }
   for index, sentence in summary.sentences {
     expect_honest(events, sentence)
     expect_text_matches(sentence, options)
