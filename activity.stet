@@ -4,6 +4,7 @@
 pub module
 
 import ./blocks
+import ./english
 import ./phrases
 import ./ranking
 import ./rules
@@ -96,6 +97,14 @@ pub fn summarize(
     every sentence in result.sentences { rules.is_faithful(sentence, events, actions) }
   }
 
+  claim if succeeds {
+    every sentence in result.sentences { english.is_worded(sentence, actions, options) }
+  }
+
+  claim if succeeds and result.closing_count is some(count) {
+    count.text == english.count_text(count.events.size, result.sentences.size > 0, options)
+  }
+
   for event in events {
     if not actions.has(event.action) { fail :unknown_action(event.action) }
     if not options.can_name(event.actor) { fail :unknown_name(event.actor) }
@@ -104,6 +113,7 @@ pub fn summarize(
 
   groups = find_groups(events, actions)
   sentences = groups.map(group => sentence_for(group, events, actions, options))
+  prove every sentence in sentences { english.is_worded(sentence, actions, options) }
   (told, left_out) = ranking.choose(sentences, actions, options.max_sentences)
   summary = Summary { sentences: told, closing_count: closing_count_for(left_out, options) }
   if not rules.is_honest(summary, events, actions) { panic("the summary misstates its events") }
@@ -112,6 +122,10 @@ pub fn summarize(
 
 // Returns the whole summary as one paragraph of plain text.
 pub fn Summary.paragraph(self) -> Text {
+  spec told = @sentences.map(sentence => sentence.text)
+
+  claim result == (if @closing_count is some(count) { told + [count.text] } else { told }).join(" ")
+
   var texts = @sentences.map(sentence => sentence.text)
   if @closing_count is some(count) { texts.push(count.text) }
   texts.join(" ")
@@ -140,6 +154,8 @@ fn sentence_for(
   actions: Map<Text, Action>,
   options: Options,
 ) -> Sentence {
+  claim english.is_worded(result, actions, options)
+
   action = events[group[0]].action
   actors = Set.of(group.map(position => events[position].actor)).into_list()
   objects = Set.of(group.map(position => events[position].object)).into_list()

@@ -1,8 +1,12 @@
 // Puts a summary into English.
 
 import ./activity { Action, Options, Wording }
+import ./english
 
 pub fn sentence(actors: [Text], action: Action, objects: [Text], options: Options) -> Text {
+  proved require actors.all_distinct(id => id) and objects.all_distinct(id => id)
+  claim result == english.sentence_text(actors, action, objects, options)
+
   is_reader_alone = actors.size == 1 and options.reader == actors[0]
   who = listed(actors, "You", "others", options)
   verb = if is_reader_alone { action.verb.plural } else { form_for(actors.size, action.verb) }
@@ -13,6 +17,8 @@ pub fn sentence(actors: [Text], action: Action, objects: [Text], options: Option
 }
 
 pub fn closing_count(count: Size, options: Options) -> Text {
+  claim result == english.count_text(count, options.max_sentences > 0, options)
+
   number = count.with_commas()
   noun = form_for(count, options.event_noun)
   if options.max_sentences == 0 { "{number} {noun}." } else { "And {number} more {noun}." }
@@ -24,8 +30,13 @@ fn form_for(count: Size, wording: Wording) -> Str {
 
 // Names some actors or objects. If the reader is among them, the pronoun comes first.
 fn listed(ids: [Text], pronoun: Str, others: Str, options: Options) -> Text {
+  proved require ids.all_distinct(id => id)
+  claim result == english.list_text(ids, pronoun, others, options)
+
   var names = ids.filter(id => options.reader != id).map(id => name_of(id, options))
   if ids.any(id => options.reader == id) { names.insert(0, pronoun) }
+  prove names.size == ids.size
+  prove names == english.names_for(ids, pronoun, options)
   if names.size > options.max_names {
     // The count takes a name's place, so it stands for at least two, and is always plural.
     names.truncate(options.max_names - 1)
@@ -36,6 +47,8 @@ fn listed(ids: [Text], pronoun: Str, others: Str, options: Options) -> Text {
 }
 
 fn name_of(id: Str, options: Options) -> Text {
+  claim result == english.name_for(id, options)
+
   if options.names is some(names) { names[id] } else { id }
 }
 

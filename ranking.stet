@@ -23,6 +23,8 @@ pub fn choose(
 ) -> (List<Sentence>, List<Sentence>) {
   claim result.0.size == min(limit, old sentences.size)
   claim result.0.size + result.1.size == old sentences.size
+  claim is_permutation(result.0 + result.1, old sentences)
+  claim every told in result.0 { (old sentences).has(told) }
   claim is_most_important_first(result.0, actions)
   claim every told in result.0 {
     every left_out in result.1 { importance(told, actions) >= importance(left_out, actions) }

@@ -1,0 +1,92 @@
+// States what a summary's text has to be, byte for byte. phrases.stet is proved to write just this,
+// so the two mustn't share a helper.
+
+import ./activity { Action, Options, Sentence }
+
+// The text tells the sentence's own actors, action and objects, and names or counts none twice.
+pub spec fn is_worded(sentence: Sentence, actions: Map<Text, Action>, options: Options) -> Bool {
+  actions.get(sentence.action) is some(action)
+    and sentence.actors.all_distinct(id => id)
+    and sentence.objects.all_distinct(id => id)
+    and sentence.text == sentence_text(sentence.actors, action, sentence.objects, options)
+}
+
+pub spec fn sentence_text(
+  actors: [Text],
+  action: Action,
+  objects: [Text],
+  options: Options,
+) -> [u8] {
+  is_reader_alone = actors.size == 1 and options.reader == actors[0]
+  is_singular = actors.size == 1 and not is_reader_alone
+  pronoun = if is_reader_alone { "yourself" } else { "you" }
+  list_text(actors, "You", "others", options)
+    + " "
+    + (if is_singular { action.verb.singular } else { action.verb.plural })
+    + " "
+    + list_text(objects, pronoun, action.other_objects, options)
+    + (if action.ending == "" { "" } else { " " + action.ending })
+    + "."
+}
+
+// Gives every name if they all fit, and otherwise the first few and how many are left.
+pub spec fn list_text(ids: [Text], pronoun: [u8], others: [u8], options: Options) -> [u8] {
+  names = names_for(ids, pronoun, options)
+  if names.size <= 1 { return names.join("") }
+  shown = min(names.size, options.max_names) - 1
+  left = names.size - shown
+  last = if left == 1 { names[shown] } else { decimal_with_commas(left) + " " + others }
+  names[..shown].join(", ") + " and " + last
+}
+
+// The reader is the pronoun, and comes first. Everyone else keeps their place and has their name.
+pub spec fn names_for(ids: [Text], pronoun: [u8], options: Options) -> [[u8]] {
+  claim if ids.all_distinct(id => id) { result.size == ids.size }
+
+  names = ids.filter(id => options.reader != id).map(id => name_for(id, options))
+  if ids.any(id => options.reader == id) { [pronoun] + names } else { names }
+}
+
+// Once the application gives names, an id is never shown.
+pub spec fn name_for(id: Text, options: Options) -> [u8] {
+  if options.names is some(names) { names.get(id) else "" } else { id }
+}
+
+pub spec fn count_text(count: Int, is_after_sentences: Bool, options: Options) -> [u8] {
+  number = decimal_with_commas(count)
+  noun = if count == 1 { options.event_noun.singular } else { options.event_noun.plural }
+  if is_after_sentences {
+    "And " + number + " more " + noun + "."
+  } else {
+    number + " " + noun + "."
+  }
+}
+
+// A reader can always see that they're in a list, however short it's cut.
+pub proof fn reader_is_never_hidden(ids: [Text], pronoun: [u8], others: [u8], options: Options) {
+  require ids.any(id => options.reader == id)
+
+  claim pronoun.is_prefix_of(list_text(ids, pronoun, others, options))
+
+  names = names_for(ids, pronoun, options)
+  prove every n in 1..=names.size { pronoun.is_prefix_of(names[..n].join(", ")) }
+}
+
+// A list without the reader makes no use of the pronoun.
+pub proof fn nobody_else_is_you(ids: [Text], pronoun: [u8], others: [u8], options: Options) {
+  require ids.all(id => options.reader != id)
+
+  claim list_text(ids, pronoun, others, options) == list_text(ids, "", others, options)
+}
+
+// A list neither makes a crowd look larger nor smaller than it is, and never ends in "1 others".
+pub proof fn count_adds_up(ids: [Text], pronoun: [u8], others: [u8], options: Options) {
+  require ids.all_distinct(id => id) and ids.size > options.max_names
+
+  spec named = names_for(ids, pronoun, options)[..options.max_names - 1]
+  spec unnamed = ids.size - named.size
+
+  claim unnamed >= 2
+  claim list_text(ids, pronoun, others, options)
+    == named.join(", ") + " and " + decimal_with_commas(unnamed) + " " + others
+}
