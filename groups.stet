@@ -1,0 +1,54 @@
+// States what the two ways of grouping have to find. A group is a list of positions in the events.
+
+import ./activity { Action, Event }
+
+// One sentence can tell these events without implying any other: they have one action, and each of
+// their actors did it to each of their objects.
+pub spec fn is_complete(group: [Size], events: [Event]) -> Bool {
+  group.size > 0 and (every position in group { position < events.size }) and every a in group {
+    every b in group {
+      events[a].action == events[b].action
+        and has_event(group, events, events[a].actor, events[b].object)
+    }
+  }
+}
+
+pub spec fn has_event(group: [Size], events: [Event], actor: Text, object: Text) -> Bool {
+  any position in group {
+    position < events.size and events[position].actor == actor and events[position].object == object
+  }
+}
+
+// Whatever happens to one of the group's objects between two of its events is in the group.
+pub spec fn is_unbroken(group: [Size], events: [Event]) -> Bool {
+  every earlier in group {
+    every later in group {
+      every own in group {
+        every position, event in events {
+          if earlier < position < later
+              and own < events.size
+              and event.object == events[own].object {
+            group.has(position)
+          }
+        }
+      }
+    }
+  }
+}
+
+pub spec fn is_ascending(positions: [Size]) -> Bool {
+  every i in 0..positions.size {
+    every j in i..positions.size { positions[i] <= positions[j] }
+  }
+}
+
+// How many times the groups have this position.
+pub spec fn times_in(groups: [List<Size>], position: Size) -> Int {
+  groups.sum(group => group.count_of(position))
+}
+
+pub spec fn is_sensitive_at(position: Size, events: [Event], actions: Map<Text, Action>) -> Bool {
+  position < events.size
+    and actions.get(events[position].action) is some(action)
+    and action.is_order_sensitive
+}
