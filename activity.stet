@@ -3,8 +3,11 @@
 
 pub module
 
+part proofs/activity
+
 import ./blocks
 import ./english
+import ./groups { is_ascending, is_complete, is_sensitive_at, is_unbroken, times_in }
 import ./phrases
 import ./ranking
 import ./rules
@@ -111,12 +114,11 @@ pub fn summarize(
     if not options.can_name(event.object) { fail :unknown_name(event.object) }
   }
 
-  groups = find_groups(events, actions)
-  sentences = groups.map(group => sentence_for(group, events, actions, options))
-  prove every sentence in sentences { english.is_worded(sentence, actions, options) }
+  sentences = find_sentences(events, actions, options)
+  spec all = sentences
   (told, left_out) = ranking.choose(sentences, actions, options.max_sentences)
   summary = Summary { sentences: told, closing_count: closing_count_for(left_out, options) }
-  if not rules.is_honest(summary, events, actions) { panic("the summary misstates its events") }
+  proof nothing_is_lost(all, left_out, summary, events.size)
   summary
 }
 
@@ -139,9 +141,27 @@ fn Options.can_name(self, id: Str) -> Bool {
   @reader == id or names.has(id)
 }
 
+// Tells every event, in no particular order.
+fn find_sentences(events: [Event], actions: Map<Text, Action>, options: Options) -> List<Sentence> {
+  claim every sentence in result { rules.is_faithful(sentence, events, actions) }
+  claim every sentence in result { english.is_worded(sentence, actions, options) }
+  claim every sentence in result { is_ascending(sentence.events) }
+  claim every position: Size { times_told(result, position) == Int(position < events.size) }
+
+  find_groups(events, actions).map(group => sentence_for(group, events, actions, options))
+}
+
 fn find_groups(events: [Event], actions: Map<Text, Action>) -> List<List<Size>> {
+  claim every group in result { can_be_told(group, events, actions) }
+  claim every position: Size { times_in(result, position) == Int(position < events.size) }
+
   var unordered = List<Size>()
   for position, event in events {
+    invariant every other: Size {
+      unordered.count_of(other)
+        == Int(other < position and not is_sensitive_at(other, events, actions))
+    }
+
     if not actions[event.action].is_order_sensitive { unordered.push(position) }
   }
 
@@ -154,16 +174,28 @@ fn sentence_for(
   actions: Map<Text, Action>,
   options: Options,
 ) -> Sentence {
+  proved require can_be_told(group, events, actions)
+  claim result.events == group and rules.is_faithful(result, events, actions)
   claim english.is_worded(result, actions, options)
 
   action = events[group[0]].action
   actors = Set.of(group.map(position => events[position].actor)).into_list()
   objects = Set.of(group.map(position => events[position].object)).into_list()
   text = phrases.sentence(actors, actions[action], objects, options)
-  Sentence { text, actors, action, objects, events: group }
+  sentence = Sentence { text, actors, action, objects, events: group }
+  proof complete_group_is_true(sentence, events)
+  sentence
 }
 
 fn closing_count_for(left_out: [Sentence], options: Options) -> ClosingCount? {
+  claim (result is none) == left_out.is_empty()
+  claim if result is some(count) {
+    count.text == english.count_text(count.events.size, options.max_sentences > 0, options)
+      and every position: Size {
+        count.events.count_of(position) == times_told(left_out, position)
+      }
+  }
+
   if left_out.is_empty() { return none }
   events = left_out.flat_map(sentence => sentence.events).sorted()
   ClosingCount { text: phrases.closing_count(events.size, options), events }

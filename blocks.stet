@@ -35,6 +35,7 @@ type Candidate { seed: Node, size: Int }
 // Events that repeat each other go in the same group.
 pub fn find_groups(events: [Event], positions: [Size]) -> List<List<Size>> {
   claim every group in result { is_complete(group, events) and is_ascending(group) }
+  claim every group in result { positions.has(group[0]) }
   claim every position: Size { times_in(result, position) == positions.count_of(position) }
 
   var graph = Graph.of(events, positions), groups = List<List<Size>>()

@@ -1,3 +1,5 @@
+// The proofs are only as good as the rules, so these try the rules on summaries made by hand.
+
 import ./activity { ClosingCount }
 import ./helpers { events_of, sample_actions }
 
@@ -13,32 +15,33 @@ fn sentence(words: Str, take events: List<Size>) -> Sentence {
   }
 }
 
-fn accepts(history: Str, take sentences: List<Sentence>, take counted: List<Size> = []) -> Bool {
+spec fn accepts(history: Str, sentences: [Sentence], counted: [Size]) -> Bool {
   summary = Summary { sentences, closing_count: ClosingCount { text: "", events: counted } }
-  is_honest(summary, events_of(history), sample_actions())
+  events = events_of(history)
+  covers_each_once(summary, events.size)
+    and every sentence in sentences { is_faithful(sentence, events, sample_actions()) }
 }
 
 test "an implied combination has to have happened" {
-  expect accepts("Ana edit a, Ben edit a", [sentence("Ana+Ben edit a", [0, 1])])
-  expect not accepts("Ana edit a, Ben edit b", [sentence("Ana+Ben edit a+b", [0, 1])])
+  claim accepts("Ana edit a, Ben edit a", [sentence("Ana+Ben edit a", [0, 1])], [])
+  claim not accepts("Ana edit a, Ben edit b", [sentence("Ana+Ben edit a+b", [0, 1])], [])
 }
 
 test "a sentence has to describe its events" {
-  for second in ["Ben edit a", "Ana like a", "Ana edit b"] {
-    expect not accepts("Ana edit a, {second}", [sentence("Ana edit a", [0, 1])])
-  }
+  history = "Ana edit a, {each("Ben edit a", "Ana like a", "Ana edit b")}"
+  claim not accepts(history, [sentence("Ana edit a", [0, 1])], [])
 }
 
 test "an event can't be lost, repeated or made up" {
   history = "Ana edit a, Ben like b"
-  expect accepts(history, [sentence("Ana edit a", [0])], [1])
-  expect not accepts(history, [sentence("Ana edit a", [0])], [])
-  expect not accepts(history, [sentence("Ana edit a", [0])], [0, 1])
-  expect not accepts(history, [sentence("Ana edit a", [0])], [2])
+  claim accepts(history, [sentence("Ana edit a", [0])], [1])
+  claim not accepts(history, [sentence("Ana edit a", [0])], [])
+  claim not accepts(history, [sentence("Ana edit a", [0])], [0, 1])
+  claim not accepts(history, [sentence("Ana edit a", [0])], [2])
 }
 
 test "only an order-sensitive sentence minds an event in between" {
-  expect accepts("Ana edit a, Cy like a, Ana edit a", [sentence("Ana edit a", [0, 2])], [1])
-  expect accepts("Ana close a, Cy like b, Ana close a", [sentence("Ana close a", [0, 2])], [1])
-  expect not accepts("Ana close a, Cy like a, Ana close a", [sentence("Ana close a", [0, 2])], [1])
+  claim accepts("Ana edit a, Cy like a, Ana edit a", [sentence("Ana edit a", [0, 2])], [1])
+  claim accepts("Ana close a, Cy like b, Ana close a", [sentence("Ana close a", [0, 2])], [1])
+  claim not accepts("Ana close a, Cy like a, Ana close a", [sentence("Ana close a", [0, 2])], [1])
 }
