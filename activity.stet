@@ -95,6 +95,9 @@ pub fn summarize(
   }
 
   claim if succeeds { ranking.is_most_important_first(result.sentences, actions) }
+  claim if succeeds { ranking.is_in_order(result.sentences, actions) }
+  claim if succeeds { rules.counts_least_important(result, events, actions) }
+  claim if succeeds { rules.keeps_time_order(result, events, actions) }
   claim if succeeds { rules.covers_each_once(result, events.size) }
   claim if succeeds {
     every sentence in result.sentences { rules.is_faithful(sentence, events, actions) }
@@ -119,6 +122,7 @@ pub fn summarize(
   (told, left_out) = ranking.choose(sentences, actions, options.max_sentences)
   summary = Summary { sentences: told, closing_count: closing_count_for(left_out, options) }
   proof nothing_is_lost(all, left_out, summary, events.size)
+  proof ranking_is_fair(all, left_out, summary, events, actions)
   summary
 }
 
@@ -191,6 +195,9 @@ fn closing_count_for(left_out: [Sentence], options: Options) -> ClosingCount? {
   claim (result is none) == left_out.is_empty()
   claim if result is some(count) {
     count.text == english.count_text(count.events.size, options.max_sentences > 0, options)
+      and (every position in count.events {
+        any sentence in left_out { sentence.events.has(position) }
+      })
       and every position: Size {
         count.events.count_of(position) == times_told(left_out, position)
       }

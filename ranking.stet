@@ -14,6 +14,45 @@ pub spec fn is_most_important_first(sentences: [Sentence], actions: Map<Text, Ac
   }
 }
 
+// What NOTES.md orders sentences by: importance, then being order-sensitive, and for the others how
+// many combinations they tell.
+pub spec fn outranks(a: Sentence, b: Sentence, actions: Map<Text, Action>) -> Bool {
+  if importance(a, actions) != importance(b, actions) {
+    return importance(a, actions) > importance(b, actions)
+  }
+
+  if is_sensitive(b, actions) { return false }
+  is_sensitive(a, actions) or a.actors.size * a.objects.size > b.actors.size * b.objects.size
+}
+
+pub spec fn is_sensitive(sentence: Sentence, actions: Map<Text, Action>) -> Bool {
+  actions.get(sentence.action)?.is_order_sensitive else false
+}
+
+// A sentence is as old as its first event.
+pub spec fn age(sentence: Sentence) -> Int { -(sentence.events.first() else 0) }
+
+// A higher rank comes first, and sentences that tie are told oldest first.
+pub spec fn is_in_order(sentences: [Sentence], actions: Map<Text, Action>) -> Bool {
+  every i in 0..sentences.size {
+    every j in i..sentences.size {
+      outranks(sentences[i], sentences[j], actions)
+        or (not outranks(sentences[j], sentences[i], actions)
+          and age(sentences[i]) >= age(sentences[j]))
+    }
+  }
+}
+
+// A higher rank is kept, and so are the newest of sentences that tie.
+pub spec fn are_best(told: [Sentence], left_out: [Sentence], actions: Map<Text, Action>) -> Bool {
+  every kept in told {
+    every other in left_out {
+      outranks(kept, other, actions)
+        or (not outranks(other, kept, actions) and age(kept) <= age(other))
+    }
+  }
+}
+
 // Returns the most important sentences in the order to tell them, and then those that were left
 // out.
 pub fn choose(
@@ -25,6 +64,9 @@ pub fn choose(
   claim result.0.size + result.1.size == old sentences.size
   claim is_permutation(result.0 + result.1, old sentences)
   claim every told in result.0 { (old sentences).has(told) }
+  claim every left_out in result.1 { (old sentences).has(left_out) }
+  claim is_in_order(result.0, actions)
+  claim are_best(result.0, result.1, actions)
   claim is_most_important_first(result.0, actions)
   claim every told in result.0 {
     every left_out in result.1 { importance(told, actions) >= importance(left_out, actions) }

@@ -1,6 +1,7 @@
 // States what makes a summary honest. `summarize` is proved to keep these rules.
 
 import ./activity { Action, Event, Sentence, Summary }
+import ./groups { is_sensitive_at }
 
 // Every combination that the sentence implies is a real event, and one that comes with it.
 pub spec fn is_true(sentence: Sentence, events: [Event]) -> Bool {
@@ -49,9 +50,70 @@ pub spec fn is_faithful(sentence: Sentence, events: [Event], actions: Map<Text, 
 
 // The sentences and the closing count have each event exactly once, and nothing else.
 pub spec fn covers_each_once(summary: Summary, event_count: Int) -> Bool {
-  counted = if summary.closing_count is some(count) { count.events[..] } else { [] }
   is_permutation(
-    summary.sentences.flat_map(sentence => sentence.events) + counted,
+    summary.sentences.flat_map(sentence => sentence.events) + counted_in(summary),
     range_list(0, event_count),
   )
+}
+
+spec fn importance_at(position: Size, events: [Event], actions: Map<Text, Action>) -> Int {
+  event = events.get(position) else return 0
+  actions.get(event.action)?.importance else 0
+}
+
+// No event in the closing count is more important than one that's told.
+pub spec fn counts_least_important(
+  summary: Summary,
+  events: [Event],
+  actions: Map<Text, Action>,
+) -> Bool {
+  every sentence in summary.sentences {
+    every told in sentence.events {
+      every counted in counted_in(summary) {
+        importance_at(told, events, actions) >= importance_at(counted, events, actions)
+      }
+    }
+  }
+}
+
+// One of these events may undo the other: they're order-sensitive, equally important and on one
+// object.
+pub spec fn may_undo(a: Size, b: Size, events: [Event], actions: Map<Text, Action>) -> Bool {
+  is_sensitive_at(a, events, actions)
+    and is_sensitive_at(b, events, actions)
+    and events[a].object == events[b].object
+    and importance_at(a, events, actions) == importance_at(b, events, actions)
+}
+
+// Wherever one event may undo another, all those of `earlier` happened before those of `later`.
+pub spec fn happened_before(
+  earlier: [Size],
+  later: [Size],
+  events: [Event],
+  actions: Map<Text, Action>,
+) -> Bool {
+  every a in earlier {
+    every b in later {
+      if may_undo(a, b, events, actions) { a < b }
+    }
+  }
+}
+
+// An object's changes are told as they happened, and only the oldest of them are left to the
+// closing count. So the last one that a reader is told is the one that stands.
+pub spec fn keeps_time_order(
+  summary: Summary,
+  events: [Event],
+  actions: Map<Text, Action>,
+) -> Bool {
+  every index, sentence in summary.sentences {
+    happened_before(counted_in(summary), sentence.events, events, actions)
+      and every before in 0..index {
+        happened_before(summary.sentences[before].events, sentence.events, events, actions)
+      }
+  }
+}
+
+pub spec fn counted_in(summary: Summary) -> [Size] {
+  if summary.closing_count is some(count) { count.events[..] } else { [] }
 }

@@ -15,8 +15,12 @@ fn sentence(words: Str, take events: List<Size>) -> Sentence {
   }
 }
 
+fn summary_of(sentences: [Sentence], counted: [Size]) -> Summary {
+  Summary { sentences, closing_count: ClosingCount { text: "", events: counted } }
+}
+
 spec fn accepts(history: Str, sentences: [Sentence], counted: [Size]) -> Bool {
-  summary = Summary { sentences, closing_count: ClosingCount { text: "", events: counted } }
+  summary = summary_of(sentences, counted)
   events = events_of(history)
   covers_each_once(summary, events.size)
     and every sentence in sentences { is_faithful(sentence, events, sample_actions()) }
@@ -44,4 +48,22 @@ test "only an order-sensitive sentence minds an event in between" {
   claim accepts("Ana edit a, Cy like a, Ana edit a", [sentence("Ana edit a", [0, 2])], [1])
   claim accepts("Ana close a, Cy like b, Ana close a", [sentence("Ana close a", [0, 2])], [1])
   claim not accepts("Ana close a, Cy like a, Ana close a", [sentence("Ana close a", [0, 2])], [1])
+}
+
+test "a more important event can't be left to the closing count" {
+  events = events_of("Ana edit a, Ben mention Cy")
+  actions = sample_actions()
+  claim counts_least_important(summary_of([sentence("Ben mention Cy", [1])], [0]), events, actions)
+  claim not counts_least_important(summary_of([sentence("Ana edit a", [0])], [1]), events, actions)
+}
+
+test "a change can't be told after, or in place of, one that undid it" {
+  events = events_of("Ana close a, Ben reopen a")
+  actions = sample_actions()
+  closed = sentence("Ana close a", [0])
+  reopened = sentence("Ben reopen a", [1])
+  claim keeps_time_order(summary_of([closed, reopened], []), events, actions)
+  claim keeps_time_order(summary_of([reopened], [0]), events, actions)
+  claim not keeps_time_order(summary_of([reopened, closed], []), events, actions)
+  claim not keeps_time_order(summary_of([closed], [1]), events, actions)
 }

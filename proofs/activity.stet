@@ -30,7 +30,7 @@ proof fn nothing_is_lost(
   claim rules.covers_each_once(summary, event_count)
 
   told = summary.sentences.flat_map(sentence => sentence.events)
-  counted = if summary.closing_count is some(count) { count.events[..] } else { [] }
+  counted = rules.counted_in(summary)
   prove every position: Size {
     (told + counted).count_of(position) == Int(position < event_count)
   } by {
@@ -84,5 +84,97 @@ proof fn complete_group_is_true(sentence: Sentence, events: [Event]) {
   prove every position in sentence.events { events[position].action == sentence.action }
   prove every actor in sentence.actors {
     every object in sentence.objects { groups.has_event(sentence.events, events, actor, object) }
+  }
+}
+
+spec fn are_sound(sentences: [Sentence], events: [Event], actions: Map<Text, Action>) -> Bool {
+  every sentence in sentences {
+    rules.is_faithful(sentence, events, actions) and is_ascending(sentence.events)
+  }
+}
+
+spec fn are_apart(a: Sentence, b: Sentence) -> Bool {
+  every position in a.events { not b.events.has(position) }
+}
+
+proof fn two_are_apart(sentences: [Sentence], i: Int, j: Int) {
+  require 0 <= i < j < sentences.size
+  require every position: Size { times_told(sentences, position) <= 1 }
+
+  claim are_apart(sentences[i], sentences[j])
+
+  prove every position in sentences[i].events { not sentences[j].events.has(position) } by {
+    prove times_told(sentences, position)
+      == times_told(sentences[..j], position) + times_told(sentences[j..], position)
+    prove times_told(sentences[..j], position) >= sentences[i].events.count_of(position)
+    prove times_told(sentences[j..], position) >= sentences[j].events.count_of(position)
+  }
+}
+
+// If the newer sentence had the earlier event on some object, it would interrupt the older one.
+proof fn older_happened_before(
+  older: Sentence,
+  newer: Sentence,
+  events: [Event],
+  actions: Map<Text, Action>,
+) {
+  require are_sound([older, newer], events, actions) and are_apart(older, newer)
+  require ranking.outranks(older, newer, actions)
+    or ranking.outranks(newer, older, actions)
+    or ranking.age(older) >= ranking.age(newer)
+
+  claim rules.happened_before(older.events, newer.events, events, actions)
+
+  prove rules.is_faithful(older, events, actions) and rules.is_faithful(newer, events, actions)
+  prove is_ascending(newer.events)
+  prove every a in older.events {
+    every b in newer.events {
+      if rules.may_undo(a, b, events, actions) {
+        older.events[0] < b and rules.is_uninterrupted(older, events)
+      }
+    }
+  }
+}
+
+proof fn ranking_is_fair(
+  all: [Sentence],
+  left_out: [Sentence],
+  summary: Summary,
+  events: [Event],
+  actions: Map<Text, Action>,
+) {
+  spec told = summary.sentences
+
+  require is_permutation(told + left_out, all)
+  require every position: Size { times_told(all, position) <= 1 }
+  require are_sound(told, events, actions) and are_sound(left_out, events, actions)
+  require ranking.is_in_order(told, actions) and ranking.are_best(told, left_out, actions)
+  require every position in rules.counted_in(summary) {
+    any sentence in left_out { sentence.events.has(position) }
+  }
+
+  claim rules.counts_least_important(summary, events, actions)
+  claim rules.keeps_time_order(summary, events, actions)
+
+  prove every position: Size { times_told(told + left_out, position) <= 1 } by {
+    permutation_sum(told + left_out, all, sentence => sentence.events.count_of(position))
+  }
+
+  prove every j in 0..told.size {
+    every i in 0..j {
+      rules.happened_before(told[i].events, told[j].events, events, actions)
+    }
+  } by {
+    two_are_apart(told + left_out, i, j)
+    older_happened_before(told[i], told[j], events, actions)
+  }
+
+  prove every i in 0..told.size {
+    every j in 0..left_out.size {
+      rules.happened_before(left_out[j].events, told[i].events, events, actions)
+    }
+  } by {
+    two_are_apart(told + left_out, i, told.size + j)
+    older_happened_before(left_out[j], told[i], events, actions)
   }
 }
