@@ -3,6 +3,8 @@
 
 pub module
 
+must not panic
+
 part proofs/activity
 
 import ./blocks
@@ -85,6 +87,7 @@ pub fn summarize(
   actions: Map<Text, Action>,
   options: Options = Options {},
 ) -> Summary fails Problem {
+  claim terminates
   claim succeeds == every event in events {
     actions.has(event.action) and options.can_name(event.actor) and options.can_name(event.object)
   }
@@ -147,6 +150,7 @@ fn Options.can_name(self, id: Str) -> Bool {
 
 // Tells every event, in no particular order.
 fn find_sentences(events: [Event], actions: Map<Text, Action>, options: Options) -> List<Sentence> {
+  proved require can_tell(events, actions, options)
   claim every sentence in result { rules.is_faithful(sentence, events, actions) }
   claim every sentence in result { english.is_worded(sentence, actions, options) }
   claim every sentence in result { is_ascending(sentence.events) }
@@ -156,6 +160,7 @@ fn find_sentences(events: [Event], actions: Map<Text, Action>, options: Options)
 }
 
 fn find_groups(events: [Event], actions: Map<Text, Action>) -> List<List<Size>> {
+  proved require every event in events { actions.has(event.action) }
   claim every group in result { can_be_told(group, events, actions) }
   claim every position: Size { times_in(result, position) == Int(position < events.size) }
 
@@ -178,7 +183,7 @@ fn sentence_for(
   actions: Map<Text, Action>,
   options: Options,
 ) -> Sentence {
-  proved require can_be_told(group, events, actions)
+  proved require can_tell(events, actions, options) and can_be_told(group, events, actions)
   claim result.events == group and rules.is_faithful(result, events, actions)
   claim english.is_worded(result, actions, options)
 

@@ -29,11 +29,12 @@ type Graph {
 type Block { near: List<Node>, far: List<Node> }
 
 // A node, and the size that the block around it had when we last looked.
-type Candidate { seed: Node, size: Int }
+type Candidate { seed: Node, size: i128 }
 
 // Splits the events at these positions into groups, each of which is a rising list of positions.
 // Events that repeat each other go in the same group.
 pub fn find_groups(events: [Event], positions: [Size]) -> List<List<Size>> {
+  proved require every position in positions { position < events.size }
   claim every group in result { is_complete(group, events) and is_ascending(group) }
   claim every group in result { positions.has(group[0]) }
   claim every position: Size { times_in(result, position) == positions.count_of(position) }
@@ -54,6 +55,7 @@ pub fn find_groups(events: [Event], positions: [Size]) -> List<List<Size>> {
 
     invariant every waiting in queue.items() { waiting.seed < graph.neighbors.size }
     invariant graph.keeps_twins_of(start)
+    decreases queue.items().sum(waiting => max(waiting.size, 0) + 1)
     invariant every each in first {
       graph.is_alone(each.seed) or any waiting in queue.items() { waiting.seed == each.seed }
     }
@@ -74,11 +76,12 @@ pub fn find_groups(events: [Event], positions: [Size]) -> List<List<Size>> {
 
 fn is_better(a: Candidate, b: Candidate) -> Bool { (b.size, a.seed) < (a.size, b.seed) }
 
-fn Block.size(self) -> Int { @near.size * @far.size }
+fn Block.size(self) -> i128 { @near.size * @far.size }
 
 fn link(a: Node, b: Node) -> (Node, Node) { (min(a, b), max(a, b)) }
 
 fn Graph.of(events: [Event], positions: [Size]) -> Graph {
+  proved require every position in positions { position < events.size }
   claim result.is_valid() and result.events == events
   claim every position: Size { result.times_left(position) == positions.count_of(position) }
 

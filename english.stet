@@ -47,6 +47,10 @@ pub spec fn names_for(ids: [Text], pronoun: [u8], options: Options) -> [[u8]] {
   if ids.any(id => options.reader == id) { [pronoun] + names } else { names }
 }
 
+pub spec fn has_name(id: Text, options: Options) -> Bool {
+  if options.names is some(names) { names.has(id) or options.reader == id } else { true }
+}
+
 // Once the application gives names, an id is never shown.
 pub spec fn name_for(id: Text, options: Options) -> [u8] {
   if options.names is some(names) { names.get(id) else "" } else { id }

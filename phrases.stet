@@ -4,7 +4,7 @@ import ./activity { Action, Options, Wording }
 import ./english
 
 pub fn sentence(actors: [Text], action: Action, objects: [Text], options: Options) -> Text {
-  proved require actors.all_distinct(id => id) and objects.all_distinct(id => id)
+  proved require can_list(actors, options) and can_list(objects, options)
   claim result == english.sentence_text(actors, action, objects, options)
 
   is_reader_alone = actors.size == 1 and options.reader == actors[0]
@@ -28,9 +28,13 @@ fn form_for(count: Size, wording: Wording) -> Str {
   if count == 1 { wording.singular } else { wording.plural }
 }
 
+spec fn can_list(ids: [Text], options: Options) -> Bool {
+  ids.size > 0 and ids.all_distinct(id => id) and every id in ids { english.has_name(id, options) }
+}
+
 // Names some actors or objects. If the reader is among them, the pronoun comes first.
 fn listed(ids: [Text], pronoun: Str, others: Str, options: Options) -> Text {
-  proved require ids.all_distinct(id => id)
+  proved require can_list(ids, options)
   claim result == english.list_text(ids, pronoun, others, options)
 
   var names = ids.filter(id => options.reader != id).map(id => name_of(id, options))
@@ -47,6 +51,7 @@ fn listed(ids: [Text], pronoun: Str, others: Str, options: Options) -> Text {
 }
 
 fn name_of(id: Str, options: Options) -> Text {
+  proved require english.has_name(id, options) and options.reader != id
   claim result == english.name_for(id, options)
 
   if options.names is some(names) { names[id] } else { id }
@@ -54,6 +59,8 @@ fn name_of(id: Str, options: Options) -> Text {
 
 // Returns "a", "a and b" or "a, b and c".
 fn joined(names: [Text]) -> Text {
+  proved require names.size > 0
+
   last = names.size - 1
   if last == 0 { names[0] } else { "{names[..last].join(", ")} and {names[last]}" }
 }

@@ -60,6 +60,10 @@ pub fn choose(
   actions: Map<Text, Action>,
   limit: Size,
 ) -> (List<Sentence>, List<Sentence>) {
+  proved require every sentence in sentences {
+    sentence.events.size > 0 and actions.has(sentence.action)
+  }
+
   claim result.0.size == min(limit, old sentences.size)
   claim result.0.size + result.1.size == old sentences.size
   claim is_permutation(result.0 + result.1, old sentences)
@@ -84,8 +88,15 @@ pub fn choose(
 
 // Greater is more important. An order-sensitive sentence's size doesn't count, since that could put
 // a large later change ahead of a small earlier one.
-fn weight(sentence: Sentence, actions: Map<Text, Action>) -> (Int, Bool, Int) {
+fn weight(sentence: Sentence, actions: Map<Text, Action>) -> (Int, Bool, i128) {
+  proved require actions.has(sentence.action)
+
   action = actions[sentence.action]
-  size = if action.is_order_sensitive { 0 } else { sentence.actors.size * sentence.objects.size }
+  size: i128 = if action.is_order_sensitive {
+    0
+  } else {
+    sentence.actors.size * sentence.objects.size
+  }
+
   (action.importance, action.is_order_sensitive, size)
 }

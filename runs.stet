@@ -21,7 +21,7 @@ type Kind = (Text, List<Text>)
 // Splits the events of order-sensitive actions into groups, each of which is a rising list of
 // positions. The other events are left out, but can still come between these.
 pub fn find_groups(events: [Event], actions: Map<Text, Action>) -> List<List<Size>> {
-  require events.all(event => actions.has(event.action))
+  proved require every event in events { actions.has(event.action) }
   claim every group in result {
     is_complete(group, events) and is_unbroken(group, events) and is_ascending(group)
   }
@@ -48,6 +48,7 @@ pub fn find_groups(events: [Event], actions: Map<Text, Action>) -> List<List<Siz
 }
 
 fn sensitive_runs_by_kind(events: [Event], actions: Map<Text, Action>) -> Map<Kind, List<Run>> {
+  proved require every event in events { actions.has(event.action) }
   claim every kind, runs in result { are_of_kind(runs, events, kind) }
   claim every position: Size {
     times_in_kinds(result, position) == Int(is_sensitive_at(position, events, actions))

@@ -1,5 +1,13 @@
 part of activity
 
+spec fn can_tell(events: [Event], actions: Map<Text, Action>, options: Options) -> Bool {
+  every event in events {
+    actions.has(event.action)
+      and english.has_name(event.actor, options)
+      and english.has_name(event.object, options)
+  }
+}
+
 spec fn can_be_told(group: [Size], events: [Event], actions: Map<Text, Action>) -> Bool {
   is_complete(group, events)
     and is_ascending(group)
