@@ -92,9 +92,11 @@ pub fn summarize(
     actions.has(event.action) and options.can_name(event.actor) and options.can_name(event.object)
   }
 
+  claim if fails :unknown_action(id) { not actions.has(id) }
+  claim if fails :unknown_name(id) { not options.can_name(id) }
   claim if succeeds { result.sentences.size <= options.max_sentences }
-  claim if succeeds and result.closing_count is not none {
-    result.sentences.size == options.max_sentences
+  claim if succeeds and result.closing_count is some(count) {
+    result.sentences.size == options.max_sentences and count.events.size > 0
   }
 
   claim if succeeds { ranking.is_most_important_first(result.sentences, actions) }
@@ -104,6 +106,11 @@ pub fn summarize(
   claim if succeeds { rules.covers_each_once(result, events.size) }
   claim if succeeds {
     every sentence in result.sentences { rules.is_faithful(sentence, events, actions) }
+  }
+
+  claim if succeeds {
+    is_ascending(rules.counted_in(result))
+      and every sentence in result.sentences { is_ascending(sentence.events) }
   }
 
   claim if succeeds {
@@ -200,15 +207,14 @@ fn closing_count_for(left_out: [Sentence], options: Options) -> ClosingCount? {
   claim (result is none) == left_out.is_empty()
   claim if result is some(count) {
     count.text == english.count_text(count.events.size, options.max_sentences > 0, options)
-      and (every position in count.events {
-        any sentence in left_out { sentence.events.has(position) }
-      })
-      and every position: Size {
-        count.events.count_of(position) == times_told(left_out, position)
-      }
+  }
+
+  claim if result is some(count) {
+    is_ascending(count.events) and are_events_of(count.events, left_out)
   }
 
   if left_out.is_empty() { return none }
   events = left_out.flat_map(sentence => sentence.events).sorted()
+  proof sorting_keeps_events(events, left_out)
   ClosingCount { text: phrases.closing_count(events.size, options), events }
 }

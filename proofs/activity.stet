@@ -19,6 +19,37 @@ spec fn times_told(sentences: [Sentence], position: Size) -> Int {
   sentences.sum(sentence => sentence.events.count_of(position))
 }
 
+// These are the events of these sentences, in any order.
+spec fn are_events_of(positions: [Size], sentences: [Sentence]) -> Bool {
+  (every position: Size {
+    positions.count_of(position) == times_told(sentences, position)
+  })
+    and (every position in positions {
+      any sentence in sentences { sentence.events.has(position) }
+    })
+    and every sentence in sentences { sentence.events.size == 0 or positions.size > 0 }
+}
+
+proof fn sorting_keeps_events(positions: [Size], sentences: [Sentence]) {
+  spec joined = sentences.flat_map(sentence => sentence.events)
+
+  require is_permutation(positions, joined)
+
+  claim are_events_of(positions, sentences)
+
+  permutation_size(positions, joined)
+  prove every sentence in sentences {
+    every position in sentence.events { joined.has(position) }
+  }
+
+  prove every position: Size {
+    positions.count_of(position) == times_told(sentences, position)
+  } by {
+    permutation_count_of(positions, joined, position)
+    times_told_counts(sentences, position)
+  }
+}
+
 proof fn nothing_is_lost(
   all: [Sentence],
   left_out: [Sentence],
