@@ -3,6 +3,7 @@
 
 pub module
 
+// A panic would bring down the program that imports this. The line covers every module here.
 must not panic
 
 part proofs/activity

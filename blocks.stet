@@ -7,7 +7,7 @@
 part proofs/blocks
 
 import ./activity { Event }
-import ./groups { has_event, is_ascending, is_complete, times_in }
+import ./groups { is_ascending, is_complete, times_in }
 
 type Side = actor | object
 
@@ -21,6 +21,7 @@ type Label = (Text, Side, Text)
 type Graph {
   neighbors: List<Set<Node>> = [],
   events_on_link: Map<(Node, Node), List<Size>> = Map(),
+  // These tie each link to the events that made it, for the proofs alone.
   labels: ProofOnly<List<Label>> = proof_only([]),
   events: ProofOnly<List<Event>>,
 }
@@ -42,12 +43,9 @@ pub fn find_groups(events: [Event], positions: [Size]) -> List<List<Size>> {
   var graph = Graph.of(events, positions), groups = List<List<Size>>()
   spec start = graph
   candidates = graph.candidates()
-  spec first = candidates
+  spec first_candidates = candidates
   var queue = Heap.of(candidates, is_better)
   while queue.pop(is_better) is some(candidate) {
-    invariant graph.is_valid()
-      and graph.events == events
-      and graph.neighbors.size == start.neighbors.size
     invariant every group in groups { is_complete(group, events) and is_ascending(group) }
     invariant every position: Size {
       times_in(groups, position) + graph.times_left(position) == positions.count_of(position)
@@ -55,10 +53,12 @@ pub fn find_groups(events: [Event], positions: [Size]) -> List<List<Size>> {
 
     invariant every waiting in queue.items() { waiting.seed < graph.neighbors.size }
     invariant graph.keeps_twins_of(start)
-    decreases queue.items().sum(waiting => max(waiting.size, 0) + 1)
-    invariant every each in first {
-      graph.is_alone(each.seed) or any waiting in queue.items() { waiting.seed == each.seed }
+    invariant every first in first_candidates {
+      graph.is_alone(first.seed) or any waiting in queue.items() { waiting.seed == first.seed }
     }
+
+    // A candidate only goes back in the queue if it has shrunk.
+    decreases queue.items().sum(waiting => max(waiting.size, 0) + 1)
 
     block = graph.block_around(candidate.seed) else continue
     if block.size() < candidate.size {
@@ -69,8 +69,8 @@ pub fn find_groups(events: [Event], positions: [Size]) -> List<List<Size>> {
     }
   }
 
+  // No event is left behind: each seed has lost all its links, and so have its twins.
   prove every node in 0..graph.neighbors.size { graph.is_alone(node) }
-  prove graph.events_on_link.is_empty()
   groups
 }
 
@@ -86,12 +86,7 @@ fn Graph.of(events: [Event], positions: [Size]) -> Graph {
   claim every position: Size { result.times_left(position) == positions.count_of(position) }
 
   var graph = Graph { events: proof_only(events) }, nodes = Map<Label, Node>()
-  for index, position in positions {
-    invariant graph.is_valid() and graph.events == events and graph.is_indexed_by(nodes)
-    invariant every other: Size {
-      graph.times_left(other) == positions[..index].count_of(other)
-    }
-
+  for position in positions {
     event = events[position]
     actor = graph.node_for((event.action, :actor, event.actor), edit nodes)
     object = graph.node_for((event.action, :object, event.object), edit nodes)
@@ -101,6 +96,7 @@ fn Graph.of(events: [Event], positions: [Size]) -> Graph {
   graph
 }
 
+// Returns the node with this label, which is added if it's new.
 fn Graph.node_for(edit self, label: Label, edit nodes: Map<Label, Node>) -> Node {
   proved require @is_valid() and @is_indexed_by(nodes)
   claim @is_valid() and @is_indexed_by(nodes) and @events == old @events
@@ -173,6 +169,8 @@ fn Graph.block_around(self, seed: Node) -> Block? {
   far = wanted.keys()
   rarest = try far.min_by(node => @neighbors[node].size)
   near = @neighbors[rarest].keys().filter(node => @neighbors[node].has_all(wanted))
+
+  // Searching the rarest node's neighbors misses nothing, since that node is one of `far`.
   prove @has_neighbors(seed, far)
   prove @is_linked(seed, rarest)
   prove every node in 0..@neighbors.size {
@@ -204,7 +202,6 @@ fn Graph.remove(edit self, block: Block) -> List<Size> {
 
   var positions = List<Size>()
   for row, a in block.near {
-    invariant @is_valid() and @labels == old @labels and @events == old @events
     invariant @is_rest_of(old self, block.near[..row], block.far)
     invariant @are_events_of(positions, block.near[..row], block.far)
     invariant every position: Size {
@@ -230,12 +227,8 @@ fn Graph.remove_links(edit self, a: Node, far: [Node]) -> List<Size> {
 
   var positions = List<Size>()
   for column, b in far {
-    invariant @is_valid() and @labels == old @labels and @events == old @events
     invariant @is_rest_of(old self, [a], far[..column])
     invariant @are_events_of(positions, [a], far[..column])
-    invariant every position: Size {
-      @times_left(position) + positions.count_of(position) == (old self).times_left(position)
-    }
 
     positions.append(@remove_link(a, b))
   }

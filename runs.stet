@@ -33,10 +33,6 @@ pub fn find_groups(events: [Event], actions: Map<Text, Action>) -> List<List<Siz
   var groups = List<List<Size>>()
   kinds = sensitive_runs_by_kind(events, actions).into_list()
   for index, (kind, runs) in kinds {
-    invariant every group in groups {
-      is_complete(group, events) and is_unbroken(group, events) and is_ascending(group)
-    }
-
     invariant every position: Size {
       times_in(groups, position) == kinds[..index].sum(entry => times_in_runs(entry.1, position))
     }

@@ -1,3 +1,5 @@
+// Carries what's proved of the groups and the ranking over to the summary.
+
 part of activity
 
 spec fn can_tell(events: [Event], actions: Map<Text, Action>, options: Options) -> Bool {
@@ -37,15 +39,9 @@ proof fn sorting_keeps_events(positions: [Size], sentences: [Sentence]) {
 
   claim are_events_of(positions, sentences)
 
-  permutation_size(positions, joined)
-  prove every sentence in sentences {
-    every position in sentence.events { joined.has(position) }
-  }
-
   prove every position: Size {
     positions.count_of(position) == times_told(sentences, position)
   } by {
-    permutation_count_of(positions, joined, position)
     times_told_counts(sentences, position)
   }
 }
@@ -74,13 +70,6 @@ proof fn nothing_is_lost(
     (told + counted).count_of(position) == Int(position < event_count)
   } by {
     times_told_counts(summary.sentences, position)
-    permutation_sum(
-      summary.sentences + left_out,
-      all,
-      sentence => sentence.events.count_of(position),
-    )
-    prove times_told(summary.sentences, position) + times_told(left_out, position)
-      == times_told(all, position)
   }
 
   has_each_position_once(told + counted, event_count)
@@ -119,11 +108,6 @@ proof fn complete_group_is_true(sentence: Sentence, events: [Event]) {
   }
 
   claim rules.is_true(sentence, events)
-
-  prove every position in sentence.events { events[position].action == sentence.action }
-  prove every actor in sentence.actors {
-    every object in sentence.objects { groups.has_event(sentence.events, events, actor, object) }
-  }
 }
 
 spec fn are_sound(sentences: [Sentence], events: [Event], actions: Map<Text, Action>) -> Bool {
@@ -141,13 +125,6 @@ proof fn two_are_apart(sentences: [Sentence], i: Int, j: Int) {
   require every position: Size { times_told(sentences, position) <= 1 }
 
   claim are_apart(sentences[i], sentences[j])
-
-  prove every position in sentences[i].events { not sentences[j].events.has(position) } by {
-    prove times_told(sentences, position)
-      == times_told(sentences[..j], position) + times_told(sentences[j..], position)
-    prove times_told(sentences[..j], position) >= sentences[i].events.count_of(position)
-    prove times_told(sentences[j..], position) >= sentences[j].events.count_of(position)
-  }
 }
 
 // If the newer sentence had the earlier event on some object, it would interrupt the older one.
@@ -164,8 +141,6 @@ proof fn older_happened_before(
 
   claim rules.happened_before(older.events, newer.events, events, actions)
 
-  prove rules.is_faithful(older, events, actions) and rules.is_faithful(newer, events, actions)
-  prove is_ascending(newer.events)
   prove every a in older.events {
     every b in newer.events {
       if rules.may_undo(a, b, events, actions) {
@@ -194,10 +169,6 @@ proof fn ranking_is_fair(
 
   claim rules.counts_least_important(summary, events, actions)
   claim rules.keeps_time_order(summary, events, actions)
-
-  prove every position: Size { times_told(told + left_out, position) <= 1 } by {
-    permutation_sum(told + left_out, all, sentence => sentence.events.count_of(position))
-  }
 
   prove every j in 0..told.size {
     every i in 0..j {

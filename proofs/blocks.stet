@@ -1,3 +1,5 @@
+// The terms and lemmas that the proofs in blocks.stet use.
+
 part of blocks
 
 spec fn Graph.is_linked(self, a: Int, b: Int) -> Bool {

@@ -1,3 +1,5 @@
+// The terms that the proofs in runs.stet use.
+
 part of runs
 
 spec fn times_in_runs(runs: [Run], position: Size) -> Int {
