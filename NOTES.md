@@ -3,6 +3,7 @@
 ## Open questions
 - **What is "an intervening event on the same object" when a sentence has several objects?** We take the strict reading. Between an order-sensitive sentence's first and last events, every event on any of its objects belongs to that sentence, whatever its action. So "Ana closed A, Ben reopened B, Ana closed B" stays three sentences, since "Ana closed A and B. Ben reopened B." would suggest that B is open.
 - **Should importance outrank the order of events?** SPEC.md orders sentences by importance, so it does. If closing matters more than reopening, a later reopening is told after every closing, or only counted. Order-sensitive actions of equal importance are told in the order that they happened, so give the same importance to actions that undo each other.
+- **What if someone's own name is "You"?** Names are shown exactly as given, so "You closed the plan" could then be about them, against the spirit of rule 6. A name such as "Ana and Ben" misleads in the same way. We leave that to the application, since refusing a name would let one person block everyone's summaries, and a sentence's `actors` still has the true ids.
 
 ## Rules that must always hold
 1. A sentence never says that someone did something that they didn't do: each of its actors did its action to each of its objects.
@@ -11,6 +12,8 @@
 4. An order-sensitive action is never merged across something else that happened to the same object.
 5. Something more important is never told after something less important, or left out in its favor.
 6. I am called "you", and nobody else is.
+7. Of equally important order-sensitive events on one object, an earlier one is never told after a later one, or in its place.
+8. The text says what the sentence holds: each actor and object is named or counted, once.
 
 ## Other rules
 - Between actions of equal importance, order-sensitive sentences come first. The others follow by how many combinations of actor and object they tell, which repeats don't add to.

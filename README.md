@@ -59,17 +59,26 @@ A `Summary` has `sentences`, an optional `closing_count`, and `paragraph()` to j
 The grouping is greedy, so it may not find the fewest sentences. In test/large.stet, 100,000 events take under 0.4 s in most shapes. The slowest, at about 3 s, has 12,000 people who each like a different mix of the same 20 things, where time grows with the square of the crowd.
 
 ## How sure you can be
-**Proved**, of every call that doesn't panic:
-- Sentences about more important actions come first.
-- There are at most `max_sentences`, and there's only a closing count once they're all used.
-- A call fails exactly when an action or a name is missing.
-
-**Checked on every call.** The grouping isn't proved, but its result goes through a check, and `summarize` would panic sooner than return a summary that fails it. The check is proved to pass only summaries in which:
+**Proved** of `summarize`, for any events, actions and options:
+- It always ends and never panics, short of running out of memory.
+- It fails exactly when an action or a name is missing, and the id that it reports is a missing one.
 - Each of a sentence's `actors` did its `action` to each of its `objects`, and its `events` are such events.
-- Each event is in exactly one sentence or in the closing count.
+- Each event is in exactly one sentence or in the closing count, and their positions are in rising order.
 - Between an order-sensitive sentence's first and last events, every event on its objects is one of its own.
+- Sentences about more important actions come first. Within one importance, order-sensitive sentences come first, and then the others by their combinations of actor and object. Those that tie are told oldest first.
+- There are at most `max_sentences`. There's only a closing count once they're all used and some event is left, and no event in it is more important than one that's told.
+- Order-sensitive events of equal importance on one object are told in the order that they happened. Any that go in the closing count are older than all that are told.
+- A sentence's text is exactly what english.stet says for its `actors`, `action` and `objects`: the names, the verb's form, the ending and the punctuation. A list that's cut short accounts for each id once, by name or in its count. The reader is always "you" or "yourself", and is never among the counted. Nobody else is given those words.
+- The closing count's text gives the number of its `events`, and `paragraph()` is all the texts in order.
+
+**Where the proofs stop:**
+- The rules are as written in rules.stet, ranking.stet and english.stet. A mistake in one of those would be proved too, so the tests judge summaries separately.
+- Your names and wording go into the text as they are. Someone whose name is "You" or "Ana and Ben" reads that way, so vet the names that people choose.
+- The events are taken to be oldest first, and Stet's own sorts and collections to do what they claim.
 
 **Only tested**, by examples, generated histories and exhaustive small ones:
-- That the check never fires, and that no two sentences could have been one.
-- The text: that it names the sentence's actors and objects, "you", plurals and counts.
-- That nothing is left out in favor of something less important, and the order within one importance.
+- That events are joined at all. A sentence for each event would satisfy the proofs. The tests check that no two sentences could have been one, and that larger groups are taken first.
+- Which sentences of one importance are left out, apart from the order-sensitive rule above. That's proved of the ranking step, but only tested of `summarize`.
+- That `actors` and `objects` are in the order that they first appear, and the wording of a failure.
+
+The times above are measured by test/large.stet, which doesn't fail if they grow.

@@ -129,6 +129,11 @@ test "someone with the reader's name isn't you" {
   expect told("u2 edit d1, u1 edit d1", with_names()) == "You and Ana edited the plan."
 }
 
+// This is an open question in NOTES.md.
+test "a name is shown as it's given, even if it's You" {
+  expect told("You like a", Options { reader: "Ben" }) == "You likes a."
+}
+
 test "two people with one name aren't taken for one" {
   expect told("u2 edit d1, u3 edit d2", with_names())
     == "Ana edited the plan. Ana edited the budget."
