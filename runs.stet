@@ -21,7 +21,7 @@ type Kind = (Text, List<Text>)
 // Splits the events of order-sensitive actions into groups, each of which is a rising list of
 // positions. The other events are left out, but can still come between these.
 pub fn find_groups(events: [Event], actions: Map<Text, Action>) -> List<List<Size>> {
-  proved require every event in events { actions.has(event.action) }
+  require events.all(event => actions.has(event.action))
   claim every group in result {
     is_complete(group, events) and is_unbroken(group, events) and is_ascending(group)
   }
