@@ -7,6 +7,7 @@ part proofs/runs
 
 import ./activity { Action, Event }
 import ./groups { has_event, is_ascending, is_complete, is_sensitive_at, is_unbroken, times_in }
+import ./max_tree { MaxTree }
 
 // The positions from first to last, including both.
 type Span { first: Int, last: Int }
@@ -140,8 +141,12 @@ fn runs_in(events: [Event]) -> List<Run> {
   runs
 }
 
-// Merges each run into the latest earlier one that it can join. They're in the order that they
-// start.
+// The runs are given in the order that they start. Takes them in the order that they end, and
+// merges each into the latest group that it can join.
+//
+// A group is open until its quiet span ends. Each open group starts before the next one's quiet
+// span does, or they'd have been merged. So a run only has to try one: the last whose quiet span
+// has begun when the run starts.
 fn merged(runs: [Run], events: ProofOnly<List<Event>>, kind: ProofOnly<Kind>) -> List<Run> {
   proved require are_of_kind(runs, events, kind)
   claim are_of_kind(result, events, kind)
@@ -149,22 +154,60 @@ fn merged(runs: [Run], events: ProofOnly<List<Event>>, kind: ProofOnly<Kind>) ->
     times_in_runs(result, position) == times_in_runs(runs, position)
   }
 
-  var groups = List<Run>()
-  for index, run in runs {
+  // A group's slot stands for where its quiet span starts, and holds where that ends.
+  var groups = List<Run>(), quiet_ends = MaxTree.new(runs.size), group_in = Map<Size, Size>()
+  by_end = runs.sorted_by(run => run.span.last)
+  for done, run in by_end {
     invariant are_of_kind(groups, events, kind)
+    invariant every _, index in group_in { index < groups.size }
     invariant every position: Size {
-      times_in_runs(groups, position) == times_in_runs(runs[..index], position)
+      times_in_runs(groups, position) == times_in_runs(by_end[..done], position)
     }
 
-    // A group that starts before the run's quiet span can't take it.
-    earliest = groups.partition_point(group => group.span.first < run.quiet.first)
-    match groups[earliest..].find_last_where(group => can_merge(group, run)) {
-      some(offset) => groups[earliest + offset].absorb(run)
-      none => groups.push(run)
-    }
+    found = quiet_ends.find_last(slot_for(run.span.first, runs), run.span.last)
+    latest = if found is some(slot) { group_in.get(slot) } else { none }
+    index = join_or_start(run, latest, edit groups, events, kind)
+
+    // A group that takes a run has a shorter quiet span, so it may have to move.
+    if found is some(slot) and latest == index { quiet_ends.clear(slot) }
+    quiet = groups[index].quiet
+    new_slot = slot_for(quiet.first, runs)
+    quiet_ends.set(new_slot, quiet.last)
+    group_in[new_slot] = index
   }
 
   groups
+}
+
+// Puts a run in the chosen group if it can, and otherwise in a new one. Returns that group's index.
+fn join_or_start(
+  run: Run,
+  chosen: Size?,
+  edit groups: List<Run>,
+  events: ProofOnly<List<Event>>,
+  kind: ProofOnly<Kind>,
+) -> Size {
+  proved require is_of_kind(run, events, kind) and are_of_kind(groups, events, kind)
+  proved require if chosen is some(index) { index < groups.size }
+  claim are_of_kind(groups, events, kind)
+  claim result < groups.size and old groups.size <= groups.size
+  claim every position: Size {
+    times_in_runs(groups, position)
+      == times_in_runs(old groups, position) + run.positions.count_of(position)
+  }
+
+  if chosen is some(index) and can_merge(groups[index], run) {
+    groups[index].absorb(run)
+    return index
+  }
+
+  groups.push(run)
+  groups.size - 1
+}
+
+// Counts the runs that start before a position, so that a few runs only need a few slots.
+fn slot_for(position: Int, runs: [Run]) -> Size {
+  runs.partition_point(run => run.span.first < position)
 }
 
 fn can_merge(a: Run, b: Run) -> Bool { a.quiet.covers(b.span) and b.quiet.covers(a.span) }

@@ -2,6 +2,7 @@
 // package.
 
 import activity { Event, Options, Sentence, Summary, Wording, summarize }
+import random
 import ../helpers { sample_actions }
 
 // With few of each, generated events often overlap. Ana is both an actor and an object.
@@ -237,6 +238,21 @@ test "the rules hold when nearly everything is order-sensitive" (steps: List<(Bo
   })
 
   expect_rules_hold(events, events.size)
+}
+
+// Runs start, end and are cut off in every order, with several groups open at once.
+test "the rules hold when one person closes many things, some of them repeatedly" {
+  var rng = random.new(1)
+  for _ in 0..2000 {
+    things = 2 + rng.below(9)
+    events = List.filled_by(3 * things, _ => Event {
+      actor: "ben",
+      action: if rng.below(3) == 0 { "like" } else { "close" },
+      object: "thing{rng.below(things)}",
+    })
+
+    expect_rules_hold(events, events.size)
+  }
 }
 
 test "the rules hold for every way that three people can edit four things" {
