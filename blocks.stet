@@ -46,6 +46,7 @@ pub fn find_groups(events: [Event], positions: [Size]) -> List<List<Size>> {
   spec first_candidates = candidates
   var queue = Heap.of(candidates, is_better)
   while queue.pop(is_better) is some(candidate) {
+    // Each group can be told, and each event is either in a group or still on its link.
     invariant every group in groups { is_complete(group, events) and is_ascending(group) }
     invariant every position: Size {
       times_in(groups, position) + graph.times_left(position) == positions.count_of(position)

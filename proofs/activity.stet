@@ -120,6 +120,7 @@ spec fn are_apart(a: Sentence, b: Sentence) -> Bool {
   every position in a.events { not b.events.has(position) }
 }
 
+// No event is told twice, so two sentences share none.
 proof fn two_are_apart(sentences: [Sentence], i: Int, j: Int) {
   require 0 <= i < j < sentences.size
   require every position: Size { times_told(sentences, position) <= 1 }
