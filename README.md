@@ -41,7 +41,7 @@ An `Event` holds three ids. Actors and objects share their ids, so that "Ana men
 | `importance` | `0` | Greater comes first |
 | `is_order_sensitive` | `false` | Never merge this action across another event on one of its objects |
 
-Give order-sensitive actions that undo each other, such as locking and unlocking, the same importance. They're then told in the order that they happened, and the latest is the last to be left out.
+Give order-sensitive actions that undo each other, such as locking and unlocking, the same importance. They're then told in the order that they happened, and the latest is the last to be left out. Otherwise importance wins, and a summary can end with "Ana unlocked the plan" though Ben has locked it since.
 
 | `Options` field | Default | What it's for |
 |-|-|-|
@@ -56,7 +56,14 @@ A `Summary` has `sentences`, an optional `closing_count`, and `paragraph()` to j
 
 `summarize` fails with `:unknown_action(id)` if an action has no wording, and with `:unknown_name(id)` if `names` is given and lacks an actor or object other than the reader.
 
-The grouping is greedy, so it may not find the fewest sentences. In test/large.stet, 100,000 events take under 0.4 s in most shapes. The slowest, at about 3 s, has 12,000 people who each like a different mix of the same 20 things, where time grows with the square of the crowd.
+The grouping is greedy. It favors large groups, but may miss the largest, and may not find the fewest sentences.
+
+100,000 events take under 0.4 s in most shapes, and a million order-sensitive ones took under 2 s in each workflow that we tried. Other actions are slower where many people share objects, each in a different mix, so limit how many events you pass:
+
+| Events | 100,000 | 400,000 |
+|-|-|-|
+| Everyone follows everyone else | 1 s | 7 s |
+| A crowd, each of whom likes some of the same 20 things | 3 s | 48 s |
 
 ## How sure you can be
 **Proved** of `summarize`, for any events, actions and options:
@@ -77,8 +84,8 @@ The grouping is greedy, so it may not find the fewest sentences. In test/large.s
 - The events are taken to be oldest first, and Stet's own sorts and collections to do what they claim.
 
 **Only tested**, by examples, generated histories and exhaustive small ones:
-- That events are joined at all. A sentence for each event would satisfy the proofs. The tests check that no two sentences could have been one, and that larger groups are taken first.
+- That events are joined at all. A sentence for each event would satisfy the proofs. The tests check that no two sentences could have been one. That a larger group goes before a smaller one is only tried on a few examples, and doesn't always hold.
 - Which sentences of one importance are left out, apart from the order-sensitive rule above. That's proved of the ranking step, but only tested of `summarize`.
 - That `actors` and `objects` are in the order that they first appear, and the wording of a failure.
 
-The times above are measured by test/large.stet, which doesn't fail if they grow.
+No time is proved. test/growth.stet fails if a workflow of order-sensitive events is much slower than as many unrelated events. test/large.stet prints the times of other shapes, and doesn't fail if they grow.

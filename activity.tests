@@ -76,6 +76,18 @@ test "the latest change isn't left out in favor of one that it undid" {
     == "Cy reopened a. And 2 more updates."
 }
 
+// This and the next are an open question in NOTES.md.
+test "importance outranks the order of events, even where one undoes another" {
+  var actions = sample_actions()
+  actions["close"].importance = 1
+  events = events_of("Ana reopen a, Ben close a")
+  expect summarize(events, actions).paragraph() == "Ben closed a. Ana reopened a."
+}
+
+test "an order-sensitive action is told before an earlier one that isn't" {
+  expect told("Ana edit a, Ben close a") == "Ben closed a. Ana edited a."
+}
+
 test "the closing count comes with its events" {
   events = events_of("Ana like a, Ben edit b, Cy mention Di, Ana like a")
   summary = summarize(events, sample_actions(), Options { max_sentences: 1 })

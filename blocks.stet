@@ -3,6 +3,8 @@
 // Each action makes a graph that links its actors to their objects. A block is some actors and some
 // objects that are all linked to each other, so one sentence can tell it. Finding the largest block
 // is NP-hard, so we only try the one around each node, and take the largest of those first.
+// A block is only measured again when its turn comes, so one that has grown since may go later than
+// its size deserves.
 
 part proofs/blocks
 
