@@ -76,7 +76,6 @@ test "the latest change isn't left out in favor of one that it undid" {
     == "Cy reopened a. And 2 more updates."
 }
 
-// This and the next are an open question in NOTES.md.
 test "importance outranks the order of events, even where one undoes another" {
   var actions = sample_actions()
   actions["close"].importance = 1
@@ -141,7 +140,6 @@ test "someone with the reader's name isn't you" {
   expect told("u2 edit d1, u1 edit d1", with_names()) == "You and Ana edited the plan."
 }
 
-// This is an open question in NOTES.md.
 test "a name is shown as it's given, even if it's You" {
   expect told("You like a", Options { reader: "Ben" }) == "You likes a."
 }
