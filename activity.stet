@@ -52,16 +52,30 @@ pub data Options {
   event_noun: Wording = Wording { singular: "update", plural: "updates" },
 }
 
-// Each of the actors did the action to each of the objects.
+// Each of its sentence's actors did the action to each of the objects.
+pub data Clause {
+  action: Text,
+  // These are ids, in the order that they first appear in the clause's events. They include any
+  // that the text only counts.
+  objects: List<Text>,
+  // Positions in the list of events that was summarized, in rising order.
+  events: List<Size>,
+}
+
+// Tells one or more clauses about the same actors.
 pub data Sentence {
   text: Text,
   // These are ids, in the order that they first appear in the sentence's events. They include any
   // that the text only counts.
   actors: List<Text>,
+  // These two are the first clause's.
   action: Text,
   objects: List<Text>,
-  // Positions in the list of events that was summarized, in rising order.
+  // The events of all the clauses, in rising order.
   events: List<Size>,
+  // Every clause if there are several, and otherwise nothing, so that a sentence of one clause is
+  // equal to one that's built from the fields above. Read it through `clauses()`.
+  joined: List<Clause> = [],
 }
 
 // Stands for the events that no sentence covers, as in "And 3 more updates."
@@ -146,6 +160,17 @@ pub fn Summary.paragraph(self) -> Text {
   var texts = @sentences.map(sentence => sentence.text)
   if @closing_count is some(count) { texts.push(count.text) }
   texts.join(" ")
+}
+
+// Returns the sentence's clauses in the order that they're told. There's always at least one.
+pub fn Sentence.clauses(self) -> List<Clause> {
+  claim result == rules.clauses_of(self)
+
+  if @joined.is_empty() {
+    [Clause { action: @action, objects: @objects, events: @events }]
+  } else {
+    @joined
+  }
 }
 
 // Showing an id in place of a missing name could reveal something that's meant to stay private.

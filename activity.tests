@@ -15,6 +15,12 @@ test "a sentence comes with its actors, objects and events" {
   }
 }
 
+test "a sentence gives its clause" {
+  events = events_of("Ana edit budget, Cy like plan, Ana edit plan")
+  expect summarize(events, sample_actions()).sentences[0].clauses()
+    == [Clause { action: "edit", objects: ["budget", "plan"], events: [0, 2] }]
+}
+
 test "a combination that didn't happen isn't implied" {
   expect told("Ana edit budget, Ben edit plan") == "Ana edited budget. Ben edited plan."
 }

@@ -1,7 +1,12 @@
 // States what makes a summary honest. `summarize` is proved to keep these rules.
 
-import ./activity { Action, Event, Sentence, Summary }
+import ./activity { Action, Clause, Event, Sentence, Summary }
 import ./groups { is_sensitive_at }
+
+pub spec fn clauses_of(sentence: Sentence) -> [Clause] {
+  if sentence.joined.size > 0 { return sentence.joined }
+  [Clause { action: sentence.action, objects: sentence.objects, events: sentence.events }]
+}
 
 // Every combination that the sentence implies is a real event, and one that comes with it.
 pub spec fn is_true(sentence: Sentence, events: [Event]) -> Bool {
