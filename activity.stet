@@ -223,7 +223,7 @@ fn sentence_for(
   action = events[group[0]].action
   actors = Set.of(group.map(position => events[position].actor)).into_list()
   objects = Set.of(group.map(position => events[position].object)).into_list()
-  text = phrases.sentence(actors, actions[action], objects, options)
+  text = phrases.sentence(actors, [Clause { action, objects, events: group }], actions, options)
   sentence = Sentence { text, actors, action, objects, events: group }
   proof complete_group_is_true(sentence, events)
   sentence

@@ -1,32 +1,88 @@
 // States what a summary's text has to be, byte for byte. phrases.stet is proved to write just this,
 // so the two mustn't share a helper.
 
-import ./activity { Action, Options, Sentence }
+import ./activity { Action, Clause, Options, Sentence }
+import ./rules { clauses_of, have_same_ids }
 
-// The text tells the sentence's own actors, action and objects, and names or counts none twice.
+// The text tells the sentence's own actors and clauses, and no list names or counts an id twice.
 pub spec fn is_worded(sentence: Sentence, actions: Map<Text, Action>, options: Options) -> Bool {
-  actions.get(sentence.action) is some(action)
-    and sentence.actors.all_distinct(id => id)
-    and sentence.objects.all_distinct(id => id)
-    and sentence.text == sentence_text(sentence.actors, action, sentence.objects, options)
+  sentence.actors.all_distinct(id => id)
+    and (every clause in clauses_of(sentence) {
+      actions.has(clause.action) and clause.objects.all_distinct(id => id)
+    })
+    and sentence.text == sentence_text(sentence.actors, clauses_of(sentence), actions, options)
 }
 
 pub spec fn sentence_text(
   actors: [Text],
-  action: Action,
-  objects: [Text],
+  clauses: [Clause],
+  actions: Map<Text, Action>,
   options: Options,
 ) -> [u8] {
+  parts = part_texts(actors, clauses, clauses.size, actions, options)
+  list_text(actors, "You", "others", options) + " " + series(parts, ", and ") + "."
+}
+
+// The text of each part that the clauses before `end` make.
+pub spec fn part_texts(
+  actors: [Text],
+  clauses: [Clause],
+  end: Int,
+  actions: Map<Text, Action>,
+  options: Options,
+) -> [[u8]] {
+  decreases end
+
+  if not 0 < end <= clauses.size { return [] }
+  start = part_start(clauses, end - 1, actions)
+  part_texts(actors, clauses, start, actions, options)
+    + [part_text(actors, clauses[start..end], actions, options)]
+}
+
+// Where the part with this clause starts. Neighbors make one part if they have the same objects and
+// neither has an ending.
+pub spec fn part_start(clauses: [Clause], index: Int, actions: Map<Text, Action>) -> Int {
+  claim if index >= 0 { 0 <= result <= index }
+  decreases index
+
+  if not 0 < index < clauses.size { return index }
+  is_shared = have_same_ids(clauses[index - 1].objects, clauses[index].objects)
+    and not has_ending(clauses[index - 1], actions)
+    and not has_ending(clauses[index], actions)
+  if is_shared { part_start(clauses, index - 1, actions) } else { index }
+}
+
+pub spec fn has_ending(clause: Clause, actions: Map<Text, Action>) -> Bool {
+  actions.get(clause.action) is some(action) and action.ending != ""
+}
+
+// Gives every verb, and then the objects as the first clause words them.
+pub spec fn part_text(
+  actors: [Text],
+  part: [Clause],
+  actions: Map<Text, Action>,
+  options: Options,
+) -> [u8] {
+  first = part.first() else return ""
+  action = actions.get(first.action) else return ""
   is_reader_alone = actors.size == 1 and options.reader == actors[0]
   is_singular = actors.size == 1 and not is_reader_alone
   pronoun = if is_reader_alone { "yourself" } else { "you" }
-  list_text(actors, "You", "others", options)
+  series(part.map(clause => verb_text(clause, is_singular, actions)), " and ")
     + " "
-    + (if is_singular { action.verb.singular } else { action.verb.plural })
-    + " "
-    + list_text(objects, pronoun, action.other_objects, options)
+    + list_text(first.objects, pronoun, action.other_objects, options)
     + (if action.ending == "" { "" } else { " " + action.ending })
-    + "."
+}
+
+pub spec fn verb_text(clause: Clause, is_singular: Bool, actions: Map<Text, Action>) -> [u8] {
+  action = actions.get(clause.action) else return ""
+  if is_singular { action.verb.singular } else { action.verb.plural }
+}
+
+// Commas go between the items, except before the last.
+pub spec fn series(items: [[u8]], before_last: [u8]) -> [u8] {
+  if items.size <= 1 { return items.join("") }
+  items[..items.size - 1].join(", ") + before_last + items[items.size - 1]
 }
 
 // Gives every name if they all fit, and otherwise the first few and how many are left.
@@ -93,4 +149,12 @@ pub proof fn count_adds_up(ids: [Text], pronoun: [u8], others: [u8], options: Op
   claim unnamed >= 2
   claim list_text(ids, pronoun, others, options)
     == named.join(", ") + " and " + decimal_with_commas(unnamed) + " " + others
+}
+
+// A verb is only put with another clause's list if that has just the same ids as its own, however
+// the two read.
+pub proof fn verb_keeps_its_objects(clauses: [Clause], index: Int, actions: Map<Text, Action>) {
+  require 0 <= index < clauses.size
+
+  claim have_same_ids(clauses[part_start(clauses, index, actions)].objects, clauses[index].objects)
 }

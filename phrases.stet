@@ -1,19 +1,58 @@
 // Puts a summary into English.
 
-import ./activity { Action, Options, Wording }
+import ./activity { Action, Clause, Options, Wording }
 import ./english
+import ./rules
 
-pub fn sentence(actors: [Text], action: Action, objects: [Text], options: Options) -> Text {
-  proved require can_list(actors, options) and can_list(objects, options)
-  claim result == english.sentence_text(actors, action, objects, options)
+pub fn sentence(
+  actors: [Text],
+  clauses: [Clause],
+  actions: Map<Text, Action>,
+  options: Options,
+) -> Text {
+  proved require can_list(actors, options) and can_word(clauses, actions, options)
+  claim result == english.sentence_text(actors, clauses, actions, options)
+
+  var parts = List<Text>(), start = 0
+  for index in 1..clauses.size {
+    if can_share_objects(clauses[index - 1], clauses[index], actions) { continue }
+    parts.push(part(actors, clauses[start..index], actions, options))
+    start = index
+  }
+
+  parts.push(part(actors, clauses[start..], actions, options))
+  "{listed(actors, "You", "others", options)} {joined(parts, ", and ")}."
+}
+
+// This compares ids and not text, since two lists may read alike once they're cut short or named.
+fn can_share_objects(a: Clause, b: Clause, actions: Map<Text, Action>) -> Bool {
+  proved require actions.has(a.action) and actions.has(b.action)
+  claim result
+    == (rules.have_same_ids(a.objects, b.objects)
+      and not english.has_ending(a, actions)
+      and not english.has_ending(b, actions))
+
+  actions[a.action].ending.is_empty()
+    and actions[b.action].ending.is_empty()
+    and (a.objects == b.objects or Set.of(a.objects) == Set.of(b.objects))
+}
+
+// Words clauses that share their objects, as in "created and edited the plan".
+fn part(actors: [Text], clauses: [Clause], actions: Map<Text, Action>, options: Options) -> Text {
+  proved require can_word(clauses, actions, options)
+  claim result == english.part_text(actors, clauses, actions, options)
 
   is_reader_alone = actors.size == 1 and options.reader == actors[0]
-  who = listed(actors, "You", "others", options)
-  verb = if is_reader_alone { action.verb.plural } else { form_for(actors.size, action.verb) }
-  what =
-    listed(objects, if is_reader_alone { "yourself" } else { "you" }, action.other_objects, options)
+  verbs = clauses.map(clause => {
+    verb = actions[clause.action].verb
+    if is_reader_alone { verb.plural } else { copy form_for(actors.size, verb) }
+  })
+
+  action = actions[clauses[0].action]
+  pronoun = if is_reader_alone { "yourself" } else { "you" }
+  what = listed(clauses[0].objects, pronoun, action.other_objects, options)
   ending = if action.ending.is_empty() { "" } else { " {action.ending}" }
-  "{who} {verb} {what}{ending}."
+  "{joined(verbs, " and ")} {what}{ending}"
 }
 
 pub fn closing_count(count: Size, options: Options) -> Text {
@@ -32,6 +71,12 @@ spec fn can_list(ids: [Text], options: Options) -> Bool {
   ids.size > 0 and ids.all_distinct(id => id) and every id in ids { english.has_name(id, options) }
 }
 
+spec fn can_word(clauses: [Clause], actions: Map<Text, Action>, options: Options) -> Bool {
+  clauses.size > 0 and every clause in clauses {
+    actions.has(clause.action) and can_list(clause.objects, options)
+  }
+}
+
 // Names some actors or objects. If the reader is among them, the pronoun comes first.
 fn listed(ids: [Text], pronoun: Str, others: Str, options: Options) -> Text {
   proved require can_list(ids, options)
@@ -47,7 +92,7 @@ fn listed(ids: [Text], pronoun: Str, others: Str, options: Options) -> Text {
     names.push("{(ids.size - names.size).with_commas()} {others}")
   }
 
-  joined(names)
+  joined(names, " and ")
 }
 
 fn name_of(id: Str, options: Options) -> Text {
@@ -57,10 +102,10 @@ fn name_of(id: Str, options: Options) -> Text {
   if options.names is some(names) { names[id] } else { id }
 }
 
-// Returns "a", "a and b" or "a, b and c".
-fn joined(names: [Text]) -> Text {
-  proved require names.size > 0
+// Returns "a", "a and b" or "a, b and c", where " and " is what goes before the last.
+fn joined(items: [Text], before_last: Str) -> Text {
+  proved require items.size > 0
 
-  last = names.size - 1
-  if last == 0 { names[0] } else { "{names[..last].join(", ")} and {names[last]}" }
+  last = items.size - 1
+  if last == 0 { items[0] } else { "{items[..last].join(", ")}{before_last}{items[last]}" }
 }

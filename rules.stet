@@ -8,6 +8,10 @@ pub spec fn clauses_of(sentence: Sentence) -> [Clause] {
   [Clause { action: sentence.action, objects: sentence.objects, events: sentence.events }]
 }
 
+pub spec fn have_same_ids(a: [Text], b: [Text]) -> Bool {
+  (every id in a { b.has(id) }) and every id in b { a.has(id) }
+}
+
 // Every combination that the sentence implies is a real event, and one that comes with it.
 pub spec fn is_true(sentence: Sentence, events: [Event]) -> Bool {
   every actor in sentence.actors {
