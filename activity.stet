@@ -11,6 +11,7 @@ part proofs/activity
 import ./blocks
 import ./english
 import ./groups { is_ascending, is_complete, is_sensitive_at, is_unbroken, times_in }
+import ./joining
 import ./phrases
 import ./ranking
 import ./rules
@@ -39,6 +40,8 @@ pub data Action {
 // A list that's cut short needs room for one name and the count of the others.
 pub type NameLimit = Int where it >= 2
 
+pub type ClauseLimit = Int where it >= 1
+
 pub data Options {
   // The id of the person who will read the summary, and is called "you".
   reader: Text? = none,
@@ -50,6 +53,8 @@ pub data Options {
   max_names: NameLimit = 3,
   // What the closing count calls the events.
   event_noun: Wording = Wording { singular: "update", plural: "updates" },
+  // A sentence may tell this many actions by the same actors, as in "Ana created and edited it".
+  max_clauses: ClauseLimit = 1,
 }
 
 // Each of its sentence's actors did the action to each of the objects.
@@ -142,7 +147,7 @@ pub fn summarize(
     if not options.can_name(event.object) { fail :unknown_name(event.object) }
   }
 
-  sentences = find_sentences(events, actions, options)
+  sentences = join_clauses(find_singles(events, actions, options), events, actions, options)
   spec all = sentences
   (told, left_out) = ranking.choose(sentences, actions, options.max_sentences)
   summary = Summary { sentences: told, closing_count: closing_count_for(left_out, options) }
@@ -181,8 +186,8 @@ fn Options.can_name(self, id: Str) -> Bool {
   @reader == id or names.has(id)
 }
 
-// Tells every event, in no particular order.
-fn find_sentences(events: [Event], actions: Map<Text, Action>, options: Options) -> List<Sentence> {
+// Tells every event in a single, which is a sentence of one clause. They're in no particular order.
+fn find_singles(events: [Event], actions: Map<Text, Action>, options: Options) -> List<Sentence> {
   proved require can_tell(events, actions, options)
   claim every sentence in result { rules.is_faithful(sentence, events, actions) }
   claim every sentence in result { english.is_worded(sentence, actions, options) }
@@ -227,6 +232,51 @@ fn sentence_for(
   sentence = Sentence { text, actors, action, objects, events: group }
   proof complete_group_is_true(sentence, events)
   sentence
+}
+
+fn join_clauses(
+  take singles: List<Sentence>,
+  events: [Event],
+  actions: Map<Text, Action>,
+  options: Options,
+) -> List<Sentence> {
+  if options.max_clauses == 1 { return singles }
+  count = singles.size
+  (in_order, _) = ranking.choose(singles, actions, count)
+  var sentences = List<Sentence>()
+  for batch in take joining.find_batches(in_order, actions, options.max_clauses) {
+    if batch.size == 1 {
+      sentences.append(batch)
+    } else {
+      sentences.push(joined_sentence(batch, events, actions, options))
+    }
+  }
+
+  sentences
+}
+
+fn joined_sentence(
+  take batch: List<Sentence>,
+  events: [Event],
+  actions: Map<Text, Action>,
+  options: Options,
+) -> Sentence {
+  var clauses = List<Clause>()
+  for single in take batch {
+    clauses.push(Clause { action: single.action, objects: single.objects, events: single.events })
+  }
+
+  clauses.sort_by(clause => clause.events[0])
+  positions = clauses.flat_map(clause => clause.events).sorted()
+  actors = Set.of(positions.map(position => events[position].actor)).into_list()
+  Sentence {
+    text: phrases.sentence(actors, clauses, actions, options),
+    actors,
+    action: clauses[0].action,
+    objects: clauses[0].objects,
+    events: positions,
+    joined: clauses,
+  }
 }
 
 fn closing_count_for(left_out: [Sentence], options: Options) -> ClosingCount? {

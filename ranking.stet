@@ -1,6 +1,7 @@
 // Chooses which sentences are told, and in what order.
 
 import ./activity { Action, Sentence }
+import ./rules { clauses_of }
 
 spec fn importance(sentence: Sentence, actions: Map<Text, Action>) -> Int {
   actions.get(sentence.action)?.importance else 0
@@ -22,7 +23,12 @@ pub spec fn outranks(a: Sentence, b: Sentence, actions: Map<Text, Action>) -> Bo
   }
 
   if is_sensitive(b, actions) { return false }
-  is_sensitive(a, actions) or a.actors.size * a.objects.size > b.actors.size * b.objects.size
+  is_sensitive(a, actions) or combinations(a) > combinations(b)
+}
+
+// The combinations of actor and object in all of a sentence's clauses.
+pub spec fn combinations(sentence: Sentence) -> Int {
+  sentence.actors.size * clauses_of(sentence).sum(clause => clause.objects.size)
 }
 
 pub spec fn is_sensitive(sentence: Sentence, actions: Map<Text, Action>) -> Bool {
@@ -92,11 +98,12 @@ fn weight(sentence: Sentence, actions: Map<Text, Action>) -> (Int, Bool, i128) {
   proved require actions.has(sentence.action)
 
   action = actions[sentence.action]
-  size: i128 = if action.is_order_sensitive {
-    0
+  objects = if sentence.joined.is_empty() {
+    sentence.objects.size
   } else {
-    sentence.actors.size * sentence.objects.size
+    sentence.joined.sum(clause => clause.objects.size)
   }
 
+  size: i128 = if action.is_order_sensitive { 0 } else { sentence.actors.size * objects }
   (action.importance, action.is_order_sensitive, size)
 }
