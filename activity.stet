@@ -244,7 +244,7 @@ fn join_clauses(
   count = singles.size
   (in_order, _) = ranking.choose(singles, actions, count)
   var sentences = List<Sentence>()
-  for batch in take joining.find_batches(in_order, actions, options.max_clauses) {
+  for batch in take joining.find_batches(in_order, events, actions, options.max_clauses) {
     if batch.size == 1 {
       sentences.append(batch)
     } else {

@@ -15,6 +15,10 @@ fn actions() -> Map<Text, Action> {
     ("own", Action { verb: Wording { singular: "owns", plural: "own" } }),
     ("view", Action { verb: verb("viewed"), importance: -1 }),
     ("close", Action { verb: verb("closed"), is_order_sensitive: true }),
+    ("reopen", Action { verb: verb("reopened"), is_order_sensitive: true }),
+    ("approve", Action { verb: verb("approved"), is_order_sensitive: true }),
+    ("merge", Action { verb: verb("merged"), is_order_sensitive: true }),
+    ("lock", Action { verb: verb("locked"), is_order_sensitive: true, importance: 1 }),
   ])
 }
 
@@ -122,6 +126,45 @@ test "larger clauses get the room first, but are told by age" {
     else panic("there should be two sentences")
   expect first.text == "Ana created A, and liked C and D." and second.text == "Ana commented on B."
   expect first.action == "create" and first.objects == ["A"] and first.events == [0, 2, 3]
+}
+
+test "order-sensitive clauses join unless something came between" {
+  expect told("Ana approve P, Ana merge P, Ana approve Q, Ben comment Q, Ana merge Q")
+    == "Ana approved and merged P. Ana approved Q. Ana merged Q. Ben commented on Q."
+}
+
+test "the latest change is kept when the earlier ones filled a sentence" {
+  history = "Ana close T, Ana reopen T, Ana close T, Ana reopen T"
+  expect told(history) == "Ana closed, reopened and closed T. Ana reopened T."
+  expect told(history, Options { ..usual, max_sentences: 1 })
+    == "Ana reopened T. And 3 more updates."
+}
+
+test "order-sensitive clauses need the same objects, in any order" {
+  expect told("Ana close A, Ana close B, Ana reopen B, Ana reopen A")
+    == "Ana closed and reopened A and B."
+  expect told("Ana close A, Ana close B, Ana reopen B") == "Ana closed A and B. Ana reopened B."
+  expect told("Ana close A, Ana reopen B") == "Ana closed A. Ana reopened B."
+}
+
+test "an event on any of the objects comes between, but not one on another object" {
+  closed = "Ana close A, Ana close B"
+  reopened = "Ana reopen A, Ana reopen B"
+  expect told("{closed}, Cy like B, {reopened}")
+    == "Ana closed A and B. Ana reopened A and B. Cy liked B."
+  expect told("{closed}, Cy like C, {reopened}") == "Ana closed and reopened A and B. Cy liked C."
+}
+
+test "the actor's own event comes between, if it's in another sentence" {
+  expect told("Ana close A, Ana edit A, Ana reopen A")
+    == "Ana closed A. Ana reopened A. Ana edited A."
+  expect told("Ana close A, Ana lock A, Ana reopen A")
+    == "Ana locked A. Ana closed A. Ana reopened A."
+}
+
+test "a clause that was cut off starts a sentence that later ones can join" {
+  expect told("Ana close A, Ben reopen A, Ana close A, Ana reopen A")
+    == "Ana closed A. Ben reopened A. Ana closed and reopened A."
 }
 
 test "refusals are the same with joining" {
