@@ -3,11 +3,20 @@ import ./helpers { sample_actions }
 // Words clauses such as "edit a b, like a" for actors such as "Ana Ben".
 fn worded(actors: Str, text: Str, options: Options = Options {}) -> Text {
   clauses = text.split(',').map(entry => {
-    words = entry.words().map(word => copy word)
-    Clause { action: words[0], objects: words[1..], events: [] }
+    (action, objects) = entry.trim().cut(' ')
+    if not sample_actions().has(action) { panic("a clause has a known action") }
+    Clause { action, objects: ids_in(objects else "", options), events: [] }
   })
 
-  sentence(actors.words().map(id => copy id), clauses, sample_actions(), options)
+  sentence(ids_in(actors, options), clauses, sample_actions(), options)
+}
+
+// `summarize` is proved only to pass lists that have ids, each of which has a name.
+fn ids_in(text: Str, options: Options) -> List<Text> {
+  ids = text.words().map(id => copy id)
+  if ids.is_empty() { panic("a list has an id") }
+  if options.names is some(names) and not ids.all(id => names.has(id)) { panic("an id has a name") }
+  ids
 }
 
 test "verbs with the same objects are listed, and never cut short" {
