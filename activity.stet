@@ -228,8 +228,16 @@ fn sentence_for(
   action = events[group[0]].action
   actors = Set.of(group.map(position => events[position].actor)).into_list()
   objects = Set.of(group.map(position => events[position].object)).into_list()
-  text = phrases.sentence(actors, [Clause { action, objects, events: group }], actions, options)
-  sentence = Sentence { text, actors, action, objects, events: group }
+  clause = Clause { action, objects, events: group }
+  text = phrases.sentence(actors, [clause], actions, options)
+  sentence = Sentence {
+    text,
+    actors,
+    action: clause.action,
+    objects: clause.objects,
+    events: clause.events,
+  }
+
   proof complete_group_is_true(sentence, events)
   sentence
 }
@@ -241,10 +249,9 @@ fn join_clauses(
   options: Options,
 ) -> List<Sentence> {
   if options.max_clauses == 1 { return singles }
-  count = singles.size
-  (in_order, _) = ranking.choose(singles, actions, count)
+  ranking.put_in_order(edit singles, actions)
   var sentences = List<Sentence>()
-  for batch in take joining.find_batches(in_order, events, actions, options.max_clauses) {
+  for batch in take joining.find_batches(singles, events, actions, options.max_clauses) {
     if batch.size == 1 {
       sentences.append(batch)
     } else {

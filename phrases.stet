@@ -82,7 +82,11 @@ fn listed(ids: [Text], pronoun: Str, others: Str, options: Options) -> Text {
   proved require can_list(ids, options)
   claim result == english.list_text(ids, pronoun, others, options)
 
-  var names = ids.filter(id => options.reader != id).map(id => name_of(id, options))
+  var names = List<Text>()
+  for id in ids {
+    if options.reader != id { names.push(name_of(id, options)) }
+  }
+
   if ids.any(id => options.reader == id) { names.insert(0, pronoun) }
   prove names.size == ids.size
   prove names == english.names_for(ids, pronoun, options)
@@ -103,9 +107,9 @@ fn name_of(id: Str, options: Options) -> Text {
 }
 
 // Returns "a", "a and b" or "a, b and c", where " and " is what goes before the last.
-fn joined(items: [Text], before_last: Str) -> Text {
+fn joined(take items: List<Text>, before_last: Str) -> Text {
   proved require items.size > 0
 
-  last = items.size - 1
-  if last == 0 { items[0] } else { "{items[..last].join(", ")}{before_last}{items[last]}" }
+  last = items.remove(items.size - 1)
+  if items.is_empty() { last } else { "{items.join(", ")}{before_last}{last}" }
 }

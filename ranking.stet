@@ -66,10 +66,7 @@ pub fn choose(
   actions: Map<Text, Action>,
   limit: Size,
 ) -> (List<Sentence>, List<Sentence>) {
-  proved require every sentence in sentences {
-    sentence.events.size > 0 and actions.has(sentence.action)
-  }
-
+  proved require every sentence in sentences { can_rank(sentence, actions) }
   claim result.0.size == min(limit, old sentences.size)
   claim result.0.size + result.1.size == old sentences.size
   claim is_permutation(result.0 + result.1, old sentences)
@@ -87,9 +84,23 @@ pub fn choose(
   var kept = sentences.split_off(max(sentences.size - limit, 0))
 
   // But they're told oldest first, as a reader would assume.
-  kept.sort_by(sentence => (weight(sentence, actions), -sentence.events[0]))
-  kept.reverse()
+  put_in_order(edit kept, actions)
   (kept, sentences)
+}
+
+// Puts sentences in the order to tell them.
+pub fn put_in_order(edit sentences: List<Sentence>, actions: Map<Text, Action>) {
+  proved require every sentence in sentences { can_rank(sentence, actions) }
+  claim is_permutation(sentences, old sentences) and sentences.size == old sentences.size
+  claim every sentence in sentences { (old sentences).has(sentence) }
+  claim is_in_order(sentences, actions)
+
+  sentences.sort_by(sentence => (weight(sentence, actions), -sentence.events[0]))
+  sentences.reverse()
+}
+
+pub spec fn can_rank(sentence: Sentence, actions: Map<Text, Action>) -> Bool {
+  sentence.events.size > 0 and actions.has(sentence.action)
 }
 
 // Greater is more important. An order-sensitive sentence's size doesn't count, since that could put
