@@ -6,7 +6,7 @@ pub module
 // A panic would bring down the program that imports this. The line covers every module here.
 must not panic
 
-part proofs/activity
+part proofs/activity, proofs/clauses
 
 import ./blocks
 import ./english
@@ -130,7 +130,19 @@ pub fn summarize(
 
   claim if succeeds {
     is_ascending(rules.counted_in(result))
-      and every sentence in result.sentences { is_ascending(sentence.events) }
+      and every sentence in result.sentences { rules.is_oldest_first(sentence) }
+  }
+
+  claim if succeeds {
+    every sentence in result.sentences {
+      rules.clauses_of(sentence).size <= options.max_clauses
+        and rules.keeps_time_order_within(sentence, events, actions)
+    }
+  }
+
+  // With room for every sentence, the clauses are the ones that were found, whatever the options.
+  claim if succeeds and result.closing_count is none {
+    are_clauses_of(find_clauses(events, actions), result.sentences)
   }
 
   claim if succeeds {
@@ -147,13 +159,33 @@ pub fn summarize(
     if not options.can_name(event.object) { fail :unknown_name(event.object) }
   }
 
-  sentences = join_clauses(find_singles(events, actions, options), events, actions, options)
+  clauses = find_clauses(events, actions)
+  spec found = clauses
+  sentences = join_clauses(singles_for(clauses, events, actions, options), events, actions, options)
   spec all = sentences
   (told, left_out) = ranking.choose(sentences, actions, options.max_sentences)
   summary = Summary { sentences: told, closing_count: closing_count_for(left_out, options) }
   proof nothing_is_lost(all, left_out, summary, events.size)
   proof ranking_is_fair(all, left_out, summary, events, actions)
+  proof clauses_keep_time_order(all, events, actions, options)
+  proof clauses_are_kept(found, all, summary.sentences, left_out)
   summary
+}
+
+// Joining neither loses nor invents anything: with room for every sentence, the clauses are the
+// same for any limit on them.
+pub proof fn joining_keeps_clauses(
+  events: [Event],
+  actions: Map<Text, Action>,
+  options: Options,
+  clause: Clause,
+) {
+  claim if summarize(events, actions, options) returns joined
+      and summarize(events, actions, Options { ..options, max_clauses: 1 }) returns plain
+      and joined.closing_count is none
+      and plain.closing_count is none {
+    rules.times_given(joined.sentences, clause) == rules.times_given(plain.sentences, clause)
+  }
 }
 
 // Returns the whole summary as one paragraph of plain text.
@@ -186,15 +218,15 @@ fn Options.can_name(self, id: Str) -> Bool {
   @reader == id or names.has(id)
 }
 
-// Tells every event in a single, which is a sentence of one clause. They're in no particular order.
-fn find_singles(events: [Event], actions: Map<Text, Action>, options: Options) -> List<Sentence> {
-  proved require can_tell(events, actions, options)
-  claim every sentence in result { rules.is_faithful(sentence, events, actions) }
-  claim every sentence in result { english.is_worded(sentence, actions, options) }
-  claim every sentence in result { is_ascending(sentence.events) }
-  claim every position: Size { times_told(result, position) == Int(position < events.size) }
+// Tells every event, in no particular order.
+fn find_clauses(events: [Event], actions: Map<Text, Action>) -> List<Clause> {
+  proved require every event in events { actions.has(event.action) }
+  claim every clause in result { is_clause(clause, events, actions) }
+  claim every position: Size {
+    times_in_clauses(result, position) == Int(position < events.size)
+  }
 
-  find_groups(events, actions).map(group => sentence_for(group, events, actions, options))
+  find_groups(events, actions).map(group => clause_for(group, events))
 }
 
 fn find_groups(events: [Event], actions: Map<Text, Action>) -> List<List<Size>> {
@@ -215,31 +247,63 @@ fn find_groups(events: [Event], actions: Map<Text, Action>) -> List<List<Size>> 
   runs.find_groups(events, actions) + blocks.find_groups(events, unordered)
 }
 
-fn sentence_for(
-  group: [Size],
+fn clause_for(group: [Size], events: [Event]) -> Clause {
+  proved require is_complete(group, events)
+  claim result.events == group and has_ids_of_its_events(result, events)
+
+  objects = Set.of(group.map(position => events[position].object)).into_list()
+  Clause { action: events[group[0]].action, objects, events: group }
+}
+
+// A single is a sentence of one clause.
+fn singles_for(
+  take clauses: List<Clause>,
+  events: [Event],
+  actions: Map<Text, Action>,
+  options: Options,
+) -> List<Sentence> {
+  proved require can_tell(events, actions, options)
+  proved require every clause in clauses { is_clause(clause, events, actions) }
+  claim every single in result { is_single(single, events, actions, options) }
+  claim are_clauses_of(old clauses, result)
+  claim every position: Size {
+    times_told(result, position) == times_in_clauses(old clauses, position)
+  }
+
+  var singles = List<Sentence>()
+  for done, clause in take clauses {
+    invariant every single in singles { is_single(single, events, actions, options) }
+    invariant singles.size == done
+      and every i in 0..done { clause_of(singles[i]) == (old clauses)[i] }
+
+    singles.push(single_for(clause, events, actions, options))
+  }
+
+  prove singles.map(single => clause_of(single)) == old clauses
+  proof singles_tell_their_clauses(singles)
+  singles
+}
+
+fn single_for(
+  take clause: Clause,
   events: [Event],
   actions: Map<Text, Action>,
   options: Options,
 ) -> Sentence {
-  proved require can_tell(events, actions, options) and can_be_told(group, events, actions)
-  claim result.events == group and rules.is_faithful(result, events, actions)
-  claim english.is_worded(result, actions, options)
+  proved require can_tell(events, actions, options) and is_clause(clause, events, actions)
+  claim is_single(result, events, actions, options) and clause_of(result) == old clause
 
-  action = events[group[0]].action
-  actors = Set.of(group.map(position => events[position].actor)).into_list()
-  objects = Set.of(group.map(position => events[position].object)).into_list()
-  clause = Clause { action, objects, events: group }
+  actors = actors_in(clause.events, events)
+  proof clause_is_faithful(actors, clause, events, actions)
   text = phrases.sentence(actors, [clause], actions, options)
-  sentence = Sentence {
-    text,
-    actors,
-    action: clause.action,
-    objects: clause.objects,
-    events: clause.events,
-  }
+  Sentence { text, actors, action: clause.action, objects: clause.objects, events: clause.events }
+}
 
-  proof complete_group_is_true(sentence, events)
-  sentence
+fn actors_in(positions: [Size], events: [Event]) -> List<Text> {
+  proved require every position in positions { position < events.size }
+  claim are_actors_of(result, positions, events)
+
+  Set.of(positions.map(position => events[position].actor)).into_list()
 }
 
 fn join_clauses(
@@ -248,35 +312,50 @@ fn join_clauses(
   actions: Map<Text, Action>,
   options: Options,
 ) -> List<Sentence> {
+  proved require can_tell(events, actions, options)
+  proved require every single in singles { is_single(single, events, actions, options) }
+  claim every sentence in result { is_sound(sentence, events, actions, options) }
+  claim tell_the_same(result, old singles)
+
+  proof singles_are_sound(singles, events, actions, options)
   if options.max_clauses == 1 { return singles }
   ranking.put_in_order(edit singles, actions)
+  spec in_order = singles
+  batches = joining.find_batches(singles, events, actions, options.max_clauses)
+  spec all = batches
+  proof batches_have_singles(all, in_order, old singles)
   var sentences = List<Sentence>()
-  for batch in take joining.find_batches(singles, events, actions, options.max_clauses) {
-    if batch.size == 1 {
-      sentences.append(batch)
-    } else {
-      sentences.push(joined_sentence(batch, events, actions, options))
-    }
+  for done, batch in take batches {
+    invariant every sentence in sentences { is_sound(sentence, events, actions, options) }
+    invariant sentences.size == done
+      and every i in 0..done { tell_the_same([sentences[i]], all[i]) }
+
+    sentences.push(sentence_for(batch, events, actions, options))
   }
 
+  proof batches_are_all_told(sentences, all, old singles)
   sentences
 }
 
-fn joined_sentence(
+fn sentence_for(
   take batch: List<Sentence>,
   events: [Event],
   actions: Map<Text, Action>,
   options: Options,
 ) -> Sentence {
-  var clauses = List<Clause>()
-  for single in take batch {
-    clauses.push(Clause { action: single.action, objects: single.objects, events: single.events })
-  }
+  proved require can_tell(events, actions, options)
+  proved require every single in batch { is_single(single, events, actions, options) }
+  proved require joining.is_batch(batch, events, actions) and batch.size <= options.max_clauses
+  claim is_sound(result, events, actions, options) and tell_the_same([result], old batch)
 
-  clauses.sort_by(clause => clause.events[0])
-  positions = clauses.flat_map(clause => clause.events).sorted()
-  actors = Set.of(positions.map(position => events[position].actor)).into_list()
-  Sentence {
+  proof singles_are_sound(batch, events, actions, options)
+  if batch.size == 1 { return batch.remove(0) }
+  clauses = clauses_by_age(batch)
+  positions = events_in(clauses)
+  proof batch_can_be_worded(old batch, clauses, positions, events, actions, options)
+  actors = actors_in(positions, events)
+  proof actors_can_be_listed(actors, positions, events, actions, options)
+  sentence = Sentence {
     text: phrases.sentence(actors, clauses, actions, options),
     actors,
     action: clauses[0].action,
@@ -284,6 +363,35 @@ fn joined_sentence(
     events: positions,
     joined: clauses,
   }
+
+  proof joined_is_sound(sentence, old batch, events, actions, options)
+  proof joined_tells_batch(sentence, old batch)
+  sentence
+}
+
+fn clauses_by_age(take singles: List<Sentence>) -> List<Clause> {
+  proved require every single in singles { single.events.size > 0 }
+  claim are_sorted_clauses_of(result, old singles)
+
+  var clauses = List<Clause>()
+  for done, single in take singles {
+    invariant clauses.size == done
+      and every i in 0..done { clauses[i] == clause_of((old singles)[i]) }
+
+    clauses.push(Clause { action: single.action, objects: single.objects, events: single.events })
+  }
+
+  prove clauses == (old singles).map(single => clause_of(single))
+  clauses.sort_by(clause => clause.events[0])
+  clauses
+}
+
+fn events_in(clauses: [Clause]) -> List<Size> {
+  claim are_events_in(result, clauses)
+
+  positions = clauses.flat_map(clause => clause.events).sorted()
+  proof sorting_keeps_clause_events(positions, clauses)
+  positions
 }
 
 fn closing_count_for(left_out: [Sentence], options: Options) -> ClosingCount? {

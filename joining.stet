@@ -1,6 +1,11 @@
 // Decides which clauses share a sentence. Each comes as a single: a sentence of just that clause.
 
-import ./activity { Action, ClauseLimit, Event, Sentence }
+part proofs/joining
+
+import ./activity { Action, Clause, ClauseLimit, Event, Sentence }
+import ./groups { is_ascending }
+import ./ranking { importance, is_sensitive }
+import ./rules { have_same_ids }
 
 // Only singles of one kind can be joined. The ids are sorted, and `objects` is none unless the
 // action is order-sensitive.
@@ -17,27 +22,46 @@ pub fn find_batches(
   actions: Map<Text, Action>,
   limit: ClauseLimit,
 ) -> List<List<Sentence>> {
-  proved require every single in singles { actions.has(single.action) }
+  proved require every single in singles { can_join(single, events, actions) }
+  claim every batch in result { is_batch(batch, events, actions) and batch.size <= limit }
+  claim is_permutation(result.flat_map(batch => batch), old singles)
 
   previous = previous_on_object(events)
   var batches = List<List<Sentence>>(), latest_batch = Map<Kind, Size>()
-  for single in take singles {
-    action = actions[single.action]
-    edit index = latest_batch.get_or_insert(kind_of(single, action), batches.size)
+  for done, single in take singles {
+    invariant every batch in batches { is_batch(batch, events, actions) and batch.size <= limit }
+    invariant every kind, at in latest_batch {
+      at < batches.size and is_of_kind(batches[at][0], kind, actions)
+    }
+
+    invariant every other: Sentence {
+      times_in(batches, other) == (old singles)[..done].count_of(other)
+    }
+
+    is_order_sensitive = actions[single.action].is_order_sensitive
+    edit index = latest_batch.get_or_insert(kind_of(single, actions), batches.size)
     if batches.get(index) is some(batch)
         and batch.size < limit
-        and (not action.is_order_sensitive or follows(single, batch[batch.size - 1], previous)) {
+        and (not is_order_sensitive
+          or follows(single, batch[batch.size - 1], previous, proof_only(events))) {
+      proof batch_grows(batch, single, events, actions)
       batches[index].push(single)
     } else {
+      proof batch_starts(single, events, actions)
       index = batches.size
       batches.push([single])
     }
   }
 
+  proof batches_keep_singles(batches, old singles)
   batches
 }
 
-fn kind_of(single: Sentence, action: Action) -> Kind {
+fn kind_of(single: Sentence, actions: Map<Text, Action>) -> Kind {
+  proved require actions.has(single.action)
+  claim is_of_kind(single, result, actions)
+
+  action = actions[single.action]
   Kind {
     importance: action.importance,
     actors: single.actors.sorted(),
@@ -46,16 +70,34 @@ fn kind_of(single: Sentence, action: Action) -> Kind {
 }
 
 // Says whether `later` starts after `earlier` ends, with nothing happening to its objects between.
-fn follows(later: Sentence, earlier: Sentence, previous: [Int]) -> Bool {
+fn follows(
+  later: Sentence,
+  earlier: Sentence,
+  previous: [Int],
+  events: ProofOnly<List<Event>>,
+) -> Bool {
+  proved require are_previous(previous, events) and earlier.events.size > 0
+  proved require is_whole(later, events)
+  claim if result { is_next(later, last_event(earlier), events) }
+
   end = earlier.events[earlier.events.size - 1]
   start = later.events[0]
-  end < start and not later.events.any(position => end < previous[position] < start)
+  if start <= end or later.events.any(position => end < previous[position] < start) { return false }
+  proof gap_is_quiet(later, end, previous, events)
+  true
 }
 
 // Returns, for each event, the position of the one before it on the same object, or else -1.
 fn previous_on_object(events: [Event]) -> List<Int> {
+  claim are_previous(result, events)
+
   var previous = List<Int>(), latest = Map<Str, Int>()
   for position, event in events {
+    invariant previous.size == position
+      and every at in 0..position { is_previous(previous[at], at, events) }
+    invariant every object, at in latest { 0 <= at < position and events[at].object == object }
+    invariant every at in 0..position { latest.get(events[at].object) is some(last) and at <= last }
+
     previous.push(replace(edit latest.get_or_insert(event.object, -1), position))
   }
 

@@ -15,6 +15,9 @@ pub fn sentence(
 
   var parts = List<Text>(), start = 0
   for index in 1..clauses.size {
+    invariant start == english.part_start(clauses, index - 1, actions)
+    invariant parts == english.part_texts(actors, clauses, start, actions, options)
+
     if can_share_objects(clauses[index - 1], clauses[index], actions) { continue }
     parts.push(part(actors, clauses[start..index], actions, options))
     start = index
@@ -67,11 +70,11 @@ fn form_for(count: Size, wording: Wording) -> Str {
   if count == 1 { wording.singular } else { wording.plural }
 }
 
-spec fn can_list(ids: [Text], options: Options) -> Bool {
+pub spec fn can_list(ids: [Text], options: Options) -> Bool {
   ids.size > 0 and ids.all_distinct(id => id) and every id in ids { english.has_name(id, options) }
 }
 
-spec fn can_word(clauses: [Clause], actions: Map<Text, Action>, options: Options) -> Bool {
+pub spec fn can_word(clauses: [Clause], actions: Map<Text, Action>, options: Options) -> Bool {
   clauses.size > 0 and every clause in clauses {
     actions.has(clause.action) and can_list(clause.objects, options)
   }
@@ -83,7 +86,11 @@ fn listed(ids: [Text], pronoun: Str, others: Str, options: Options) -> Text {
   claim result == english.list_text(ids, pronoun, others, options)
 
   var names = List<Text>()
-  for id in ids {
+  for done, id in ids {
+    invariant names == ids[..done]
+      .filter(each => options.reader != each)
+      .map(each => english.name_for(each, options))
+
     if options.reader != id { names.push(name_of(id, options)) }
   }
 
@@ -109,6 +116,7 @@ fn name_of(id: Str, options: Options) -> Text {
 // Returns "a", "a and b" or "a, b and c", where " and " is what goes before the last.
 fn joined(take items: List<Text>, before_last: Str) -> Text {
   proved require items.size > 0
+  claim result == english.series(old items, before_last)
 
   last = items.remove(items.size - 1)
   if items.is_empty() { last } else { "{items.join(", ")}{before_last}{last}" }

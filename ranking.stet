@@ -3,7 +3,7 @@
 import ./activity { Action, Sentence }
 import ./rules { clauses_of }
 
-spec fn importance(sentence: Sentence, actions: Map<Text, Action>) -> Int {
+pub spec fn importance(sentence: Sentence, actions: Map<Text, Action>) -> Int {
   actions.get(sentence.action)?.importance else 0
 }
 
@@ -28,7 +28,15 @@ pub spec fn outranks(a: Sentence, b: Sentence, actions: Map<Text, Action>) -> Bo
 
 // The combinations of actor and object in all of a sentence's clauses.
 pub spec fn combinations(sentence: Sentence) -> Int {
-  sentence.actors.size * clauses_of(sentence).sum(clause => clause.objects.size)
+  opaque
+
+  sentence.actors.size * object_count(sentence)
+}
+
+pub spec fn object_count(sentence: Sentence) -> Int {
+  claim result >= 0
+
+  clauses_of(sentence).sum(clause => clause.objects.size)
 }
 
 pub spec fn is_sensitive(sentence: Sentence, actions: Map<Text, Action>) -> Bool {
@@ -41,12 +49,12 @@ pub spec fn age(sentence: Sentence) -> Int { -(sentence.events.first() else 0) }
 // A higher rank comes first, and sentences that tie are told oldest first.
 pub spec fn is_in_order(sentences: [Sentence], actions: Map<Text, Action>) -> Bool {
   every i in 0..sentences.size {
-    every j in i..sentences.size {
-      outranks(sentences[i], sentences[j], actions)
-        or (not outranks(sentences[j], sentences[i], actions)
-          and age(sentences[i]) >= age(sentences[j]))
-    }
+    every j in i..sentences.size { goes_before(sentences[i], sentences[j], actions) }
   }
+}
+
+pub spec fn goes_before(a: Sentence, b: Sentence, actions: Map<Text, Action>) -> Bool {
+  outranks(a, b, actions) or (not outranks(b, a, actions) and age(a) >= age(b))
 }
 
 // A higher rank is kept, and so are the newest of sentences that tie.
@@ -80,7 +88,12 @@ pub fn choose(
   }
 
   // Of sentences that tie, the newest are kept, so "closed" doesn't crowd out a later "reopened".
-  sentences.sort_by(sentence => (weight(sentence, actions), sentence.events[0]))
+  spec all = sentences
+  sentences.sort_by(sentence => {
+    prove all.has(sentence)
+    (weight(sentence, actions), sentence.events[0])
+  })
+
   var kept = sentences.split_off(max(sentences.size - limit, 0))
 
   // But they're told oldest first, as a reader would assume.
@@ -95,26 +108,50 @@ pub fn put_in_order(edit sentences: List<Sentence>, actions: Map<Text, Action>) 
   claim every sentence in sentences { (old sentences).has(sentence) }
   claim is_in_order(sentences, actions)
 
-  sentences.sort_by(sentence => (weight(sentence, actions), -sentence.events[0]))
+  spec all = sentences
+  sentences.sort_by(sentence => {
+    prove all.has(sentence)
+    (weight(sentence, actions), -sentence.events[0])
+  })
+
+  prove every j in 0..sentences.size {
+    every i in 0..=j { goes_before(sentences[j], sentences[i], actions) }
+  }
+
   sentences.reverse()
 }
 
+// The limit on the objects shows that a sentence's weight can't overflow.
 pub spec fn can_rank(sentence: Sentence, actions: Map<Text, Action>) -> Bool {
-  sentence.events.size > 0 and actions.has(sentence.action)
+  sentence.events.size > 0
+    and actions.has(sentence.action)
+    and object_count(sentence) <= sentence.events.size
 }
 
 // Greater is more important. An order-sensitive sentence's size doesn't count, since that could put
 // a large later change ahead of a small earlier one.
 fn weight(sentence: Sentence, actions: Map<Text, Action>) -> (Int, Bool, i128) {
-  proved require actions.has(sentence.action)
+  proved require can_rank(sentence, actions)
+  claim result.0 == importance(sentence, actions) and result.1 == is_sensitive(sentence, actions)
+  claim result.2 == if result.1 { 0 } else { combinations(sentence) }
 
   action = actions[sentence.action]
-  objects = if sentence.joined.is_empty() {
-    sentence.objects.size
-  } else {
-    sentence.joined.sum(clause => clause.objects.size)
-  }
-
+  objects = count_objects(sentence)
   size: i128 = if action.is_order_sensitive { 0 } else { sentence.actors.size * objects }
   (action.importance, action.is_order_sensitive, size)
+}
+
+fn count_objects(sentence: Sentence) -> Size {
+  proved require object_count(sentence) <= sentence.events.size
+  claim result == object_count(sentence)
+
+  if sentence.joined.is_empty() { return sentence.objects.size }
+  var count = 0
+  for done, clause in sentence.joined {
+    invariant count == sentence.joined[..done].sum(each => each.objects.size)
+
+    count += clause.objects.size
+  }
+
+  count
 }

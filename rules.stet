@@ -1,7 +1,7 @@
 // States what makes a summary honest. `summarize` is proved to keep these rules.
 
 import ./activity { Action, Clause, Event, Sentence, Summary }
-import ./groups { is_sensitive_at }
+import ./groups { is_ascending, is_sensitive_at }
 
 pub spec fn clauses_of(sentence: Sentence) -> [Clause] {
   if sentence.joined.size > 0 { return sentence.joined }
@@ -12,49 +12,107 @@ pub spec fn have_same_ids(a: [Text], b: [Text]) -> Bool {
   (every id in a { b.has(id) }) and every id in b { a.has(id) }
 }
 
-// Every combination that the sentence implies is a real event, and one that comes with it.
-pub spec fn is_true(sentence: Sentence, events: [Event]) -> Bool {
-  every actor in sentence.actors {
-    every object in sentence.objects {
-      any position in sentence.events {
+// Every combination that the clause implies is a real event, and one that comes with it.
+pub spec fn is_true(actors: [Text], clause: Clause, events: [Event]) -> Bool {
+  every actor in actors {
+    every object in clause.objects {
+      any position in clause.events {
         0 <= position < events.size
           and events[position].actor == actor
-          and events[position].action == sentence.action
+          and events[position].action == clause.action
           and events[position].object == object
       }
     }
   }
 }
 
-// The sentence has events, and implies each of them.
-pub spec fn describes_its_events(sentence: Sentence, events: [Event]) -> Bool {
-  sentence.events.size > 0 and every position in sentence.events {
+// The clause has events, and implies each of them.
+pub spec fn describes_its_events(actors: [Text], clause: Clause, events: [Event]) -> Bool {
+  clause.events.size > 0 and every position in clause.events {
     0 <= position < events.size
-      and sentence.actors.has(events[position].actor)
-      and sentence.action == events[position].action
-      and sentence.objects.has(events[position].object)
+      and actors.has(events[position].actor)
+      and clause.action == events[position].action
+      and clause.objects.has(events[position].object)
   }
 }
 
-// Whatever happens to the sentence's objects between two of its events is also one of its events.
-pub spec fn is_uninterrupted(sentence: Sentence, events: [Event]) -> Bool {
-  every earlier in sentence.events {
-    every later in sentence.events {
+// Whatever happens to the objects between two of these events is also one of them.
+pub spec fn is_uninterrupted(objects: [Text], own: [Size], events: [Event]) -> Bool {
+  every earlier in own {
+    every later in own {
       every position, event in events {
-        if earlier < position < later and sentence.objects.has(event.object) {
-          sentence.events.has(position)
-        }
+        if earlier < position < later and objects.has(event.object) { own.has(position) }
       }
     }
   }
 }
 
 // The three rules above, of which the last only applies to an order-sensitive action.
+pub spec fn is_faithful_clause(
+  actors: [Text],
+  clause: Clause,
+  events: [Event],
+  actions: Map<Text, Action>,
+) -> Bool {
+  action = actions.get(clause.action) else return false
+  is_true(actors, clause, events)
+    and describes_its_events(actors, clause, events)
+    and (not action.is_order_sensitive or is_uninterrupted(clause.objects, clause.events, events))
+}
+
+// The sentence has its first clause's action and objects, and all its clauses' events.
+pub spec fn is_made_of_its_clauses(sentence: Sentence) -> Bool {
+  clauses = clauses_of(sentence)
+  sentence.action == clauses[0].action
+    and sentence.objects == clauses[0].objects
+    and every position: Size {
+      sentence.events.count_of(position) == clauses.sum(clause => clause.events.count_of(position))
+    }
+}
+
+// The sentence's events are equally important, and all order-sensitive or none. If they are,
+// they're on the sentence's objects, and nothing comes between them.
+pub spec fn holds_together(
+  sentence: Sentence,
+  events: [Event],
+  actions: Map<Text, Action>,
+) -> Bool {
+  action = actions.get(sentence.action) else return false
+  sentence.events.size > 0
+    and (every position in sentence.events {
+      position < events.size
+        and importance_at(position, events, actions) == action.importance
+        and is_sensitive_at(position, events, actions) == action.is_order_sensitive
+        and (not action.is_order_sensitive or sentence.objects.has(events[position].object))
+    })
+    and (not action.is_order_sensitive
+      or is_uninterrupted(sentence.objects, sentence.events, events))
+}
+
+// Each clause is faithful, and they belong in one sentence.
 pub spec fn is_faithful(sentence: Sentence, events: [Event], actions: Map<Text, Action>) -> Bool {
   action = actions.get(sentence.action) else return false
-  is_true(sentence, events)
-    and describes_its_events(sentence, events)
-    and (not action.is_order_sensitive or is_uninterrupted(sentence, events))
+  is_made_of_its_clauses(sentence)
+    and holds_together(sentence, events, actions)
+    and every clause in clauses_of(sentence) {
+      is_faithful_clause(sentence.actors, clause, events, actions)
+        and (not action.is_order_sensitive or have_same_ids(clause.objects, sentence.objects))
+    }
+}
+
+// Positions are in rising order, and the clauses are oldest first by first event.
+pub spec fn is_oldest_first(sentence: Sentence) -> Bool {
+  clauses = clauses_of(sentence)
+  is_ascending(sentence.events)
+    and (every clause in clauses { clause.events.size > 0 and is_ascending(clause.events) })
+    and every j in 0..clauses.size {
+      every i in 0..j { clauses[i].events[0] <= clauses[j].events[0] }
+    }
+}
+
+// How many times the sentences tell this clause.
+pub spec fn times_given(sentences: [Sentence], clause: Clause) -> Int {
+  sentences.sum(sentence => clauses_of(sentence).count_of(clause))
 }
 
 // The sentences and the closing count have each event exactly once, and nothing else.
@@ -120,6 +178,20 @@ pub spec fn keeps_time_order(
       and every before in 0..index {
         happened_before(summary.sentences[before].events, sentence.events, events, actions)
       }
+  }
+}
+
+// The same goes for the clauses of one sentence.
+pub spec fn keeps_time_order_within(
+  sentence: Sentence,
+  events: [Event],
+  actions: Map<Text, Action>,
+) -> Bool {
+  clauses = clauses_of(sentence)
+  every j in 0..clauses.size {
+    every i in 0..j {
+      happened_before(clauses[i].events, clauses[j].events, events, actions)
+    }
   }
 }
 

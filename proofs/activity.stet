@@ -96,23 +96,9 @@ proof fn has_each_position_once(positions: [Size], end: Size) {
   }
 }
 
-proof fn complete_group_is_true(sentence: Sentence, events: [Event]) {
-  require is_complete(sentence.events, events)
-    and sentence.action == events[sentence.events[0]].action
-  require every actor in sentence.actors {
-    any position in sentence.events { events[position].actor == actor }
-  }
-
-  require every object in sentence.objects {
-    any position in sentence.events { events[position].object == object }
-  }
-
-  claim rules.is_true(sentence, events)
-}
-
 spec fn are_sound(sentences: [Sentence], events: [Event], actions: Map<Text, Action>) -> Bool {
   every sentence in sentences {
-    rules.is_faithful(sentence, events, actions) and is_ascending(sentence.events)
+    rules.holds_together(sentence, events, actions) and is_ascending(sentence.events)
   }
 }
 
@@ -145,7 +131,7 @@ proof fn older_happened_before(
   prove every a in older.events {
     every b in newer.events {
       if rules.may_undo(a, b, events, actions) {
-        older.events[0] < b and rules.is_uninterrupted(older, events)
+        older.events[0] < b and rules.is_uninterrupted(older.objects, older.events, events)
       }
     }
   }
