@@ -67,3 +67,50 @@ test "a change can't be told after, or in place of, one that undid it" {
   claim not keeps_time_order(summary_of([reopened, closed], []), events, actions)
   claim not keeps_time_order(summary_of([closed], [1]), events, actions)
 }
+
+// Tells the clauses of these sentences in one, which has the first one's actors.
+fn joined(singles: [Sentence], take events: List<Size>) -> Sentence {
+  clauses = singles.map(single => Clause {
+    action: single.action,
+    objects: single.objects,
+    events: single.events,
+  })
+
+  Sentence { ..singles[0], events, joined: clauses }
+}
+
+test "every clause of a sentence has to be true of its actors" {
+  both = joined([sentence("Ana edit a", [0]), sentence("Ana like b", [1])], [0, 1])
+  claim accepts("Ana edit a, Ana like b", [both], [])
+  claim not accepts("Ana edit a, Ben like b", [both], [])
+  claim not accepts("Ana edit a, Ana like a", [both], [])
+}
+
+test "a sentence's events have to be its clauses'" {
+  history = "Ana edit a, Ana like b"
+  singles = [sentence("Ana edit a", [0]), sentence("Ana like b", [1])]
+  claim not accepts(history, [joined(singles, [0])], [1])
+}
+
+test "clauses of another importance, or only one of which is order-sensitive, can't be joined" {
+  second = "Ana {each("mention", "close")} a"
+  both = joined([sentence("Ana edit a", [0]), sentence(second, [1])], [0, 1])
+  claim not accepts("Ana edit a, {second}", [both], [])
+}
+
+test "order-sensitive clauses can't be joined across an event, or on other objects" {
+  closed = sentence("Ana close a", [0])
+  both = joined([closed, sentence("Ana reopen a", [2])], [0, 2])
+  claim accepts("Ana close a, Cy like b, Ana reopen a", [both], [1])
+  claim not accepts("Ana close a, Cy like a, Ana reopen a", [both], [1])
+  apart = joined([closed, sentence("Ana reopen b", [1])], [0, 1])
+  claim not accepts("Ana close a, Ana reopen b", [apart], [])
+}
+
+test "a change can't be told after one that undid it, within a sentence" {
+  events = events_of("Ana close a, Ana reopen a")
+  closed = sentence("Ana close a", [0])
+  reopened = sentence("Ana reopen a", [1])
+  claim keeps_time_order_within(joined([closed, reopened], [0, 1]), events, sample_actions())
+  claim not keeps_time_order_within(joined([reopened, closed], [0, 1]), events, sample_actions())
+}
