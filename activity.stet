@@ -279,7 +279,6 @@ fn singles_for(
     singles.push(single_for(clause, events, actions, options))
   }
 
-  prove singles.map(single => clause_of(single)) == old clauses
   proof singles_tell_their_clauses(singles)
   singles
 }
@@ -317,7 +316,6 @@ fn join_clauses(
   claim every sentence in result { is_sound(sentence, events, actions, options) }
   claim tell_the_same(result, old singles)
 
-  proof singles_are_sound(singles, events, actions, options)
   if options.max_clauses == 1 { return singles }
   ranking.put_in_order(edit singles, actions)
   spec in_order = singles
@@ -326,6 +324,7 @@ fn join_clauses(
   proof batches_have_singles(all, in_order, old singles)
   var sentences = List<Sentence>()
   for done, batch in take batches {
+    // Each batch so far has a sound sentence, which tells just what the batch did.
     invariant every sentence in sentences { is_sound(sentence, events, actions, options) }
     invariant sentences.size == done
       and every i in 0..done { tell_the_same([sentences[i]], all[i]) }
@@ -348,7 +347,6 @@ fn sentence_for(
   proved require joining.is_batch(batch, events, actions) and batch.size <= options.max_clauses
   claim is_sound(result, events, actions, options) and tell_the_same([result], old batch)
 
-  proof singles_are_sound(batch, events, actions, options)
   if batch.size == 1 { return batch.remove(0) }
   clauses = clauses_by_age(batch)
   positions = events_in(clauses)

@@ -90,6 +90,7 @@ pub fn choose(
   // Of sentences that tie, the newest are kept, so "closed" doesn't crowd out a later "reopened".
   spec all = sentences
   sentences.sort_by(sentence => {
+    // The sort only weighs the sentences that it was given, so each of them can be ranked.
     prove all.has(sentence)
     (weight(sentence, actions), sentence.events[0])
   })
@@ -108,12 +109,7 @@ pub fn put_in_order(edit sentences: List<Sentence>, actions: Map<Text, Action>) 
   claim every sentence in sentences { (old sentences).has(sentence) }
   claim is_in_order(sentences, actions)
 
-  spec all = sentences
-  sentences.sort_by(sentence => {
-    prove all.has(sentence)
-    (weight(sentence, actions), -sentence.events[0])
-  })
-
+  sentences.sort_by(sentence => (weight(sentence, actions), -sentence.events[0]))
   prove every j in 0..sentences.size {
     every i in 0..=j { goes_before(sentences[j], sentences[i], actions) }
   }

@@ -127,14 +127,6 @@ proof fn older_happened_before(
     or ranking.age(older) >= ranking.age(newer)
 
   claim rules.happened_before(older.events, newer.events, events, actions)
-
-  prove every a in older.events {
-    every b in newer.events {
-      if rules.may_undo(a, b, events, actions) {
-        older.events[0] < b and rules.is_uninterrupted(older.objects, older.events, events)
-      }
-    }
-  }
 }
 
 proof fn ranking_is_fair(
@@ -171,7 +163,6 @@ proof fn ranking_is_fair(
       rules.happened_before(left_out[j].events, told[i].events, events, actions)
     }
   } by {
-    two_are_apart(told + left_out, i, told.size + j)
     older_happened_before(left_out[j], told[i], events, actions)
   }
 }

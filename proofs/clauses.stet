@@ -115,34 +115,6 @@ proof fn clause_is_faithful(
   prove rules.is_true(actors, clause, events)
 }
 
-proof fn single_is_sound(
-  single: Sentence,
-  events: [Event],
-  actions: Map<Text, Action>,
-  options: Options,
-) {
-  require is_single(single, events, actions, options)
-
-  claim is_sound(single, events, actions, options) and joining.can_join(single, events, actions)
-
-  prove rules.clauses_of(single) == [clause_of(single)]
-}
-
-proof fn singles_are_sound(
-  singles: [Sentence],
-  events: [Event],
-  actions: Map<Text, Action>,
-  options: Options,
-) {
-  require every single in singles { is_single(single, events, actions, options) }
-
-  claim every single in singles {
-    is_sound(single, events, actions, options) and joining.can_join(single, events, actions)
-  } by {
-    single_is_sound(single, events, actions, options)
-  }
-}
-
 proof fn sorting_keeps_clause_events(positions: [Size], clauses: [Clause]) {
   spec joined = clauses.flat_map(clause => clause.events)
 
@@ -198,9 +170,6 @@ proof fn batches_are_all_told(
     times_told(sentences, position) == times_told(singles, position)
   } by {
     sum_by_pieces(joined, batches, single => single.events.count_of(position))
-    prove every i in 0..batches.size {
-      sentences[i].events.count_of(position) == times_told(batches[i], position)
-    }
   }
 
   prove every clause: Clause {
@@ -238,13 +207,6 @@ proof fn batch_can_be_worded(
 
   claim positions.size > 0 and every position in positions { position < events.size }
   claim phrases.can_word(clauses, actions, options)
-
-  clauses_match_singles(clauses, batch)
-  prove every clause in clauses {
-    has_ids_of_its_events(clause, events) and actions.has(clause.action)
-  }
-
-  prove positions.has(clauses[0].events[0])
 }
 
 proof fn actors_can_be_listed(
@@ -259,8 +221,6 @@ proof fn actors_can_be_listed(
     and are_actors_of(actors, positions, events)
 
   claim phrases.can_list(actors, options)
-
-  prove actors.has(events[positions[0]].actor)
 }
 
 // The sentence has the batch's clauses, and takes its other fields from them.
@@ -286,8 +246,6 @@ proof fn joined_has_events_of(sentence: Sentence, batch: [Sentence]) {
   claim any single in batch {
     single.action == sentence.action and single.objects == sentence.objects
   }
-
-  clauses_match_singles(sentence.joined, batch)
 }
 
 proof fn joined_holds_together(
@@ -326,7 +284,6 @@ proof fn joined_has_actors_of(sentence: Sentence, batch: [Sentence], events: [Ev
 
   joined_has_events_of(sentence, batch)
   prove every actor in sentence.actors { batch[0].actors.has(actor) }
-  prove every actor in batch[0].actors { sentence.actors.has(actor) }
 }
 
 proof fn order_of_actors_is_ignored(
@@ -388,7 +345,6 @@ proof fn joined_tells_batch(sentence: Sentence, batch: [Sentence]) {
       batch.map(single => clause_of(single)),
       clause => clause.events.count_of(position),
     )
-    prove times_told([sentence], position) == sentence.events.count_of(position)
   }
 }
 
@@ -481,10 +437,6 @@ proof fn clauses_keep_time_order(
   claim every sentence in sentences {
     rules.keeps_time_order_within(sentence, events, actions)
   } by {
-    prove every position: Size {
-      sentence.events.count_of(position) <= times_told(sentences, position)
-    }
-
     sentence_keeps_time_order(sentence, events, actions)
   }
 }

@@ -117,8 +117,6 @@ proof fn steps_over(
 
   claim events[in_gap].object != events[own].object
 
-  prove is_previous(previous[own], own, events)
-
   if previous[own] >= single.events[0] {
     steps_over(single, previous[own], in_gap, end, previous, events)
   }
@@ -143,11 +141,6 @@ proof fn batch_grows(
   }
 
   claim is_batch(batch + [single], events, actions)
-
-  if is_sensitive(single, actions) {
-    batch_starts(single, events, actions)
-    prove is_unbroken(batch + [single], events)
-  }
 }
 
 proof fn batches_keep_singles(batches: [List<Sentence>], singles: [Sentence]) {
