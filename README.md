@@ -9,6 +9,8 @@ import feed/activity { Action, Event, Options, Wording }
 
 fn main() {
   actions: Map<Text, Action> = Map.of_pairs([
+    ("create", Action { verb: Wording { singular: "created", plural: "created" } }),
+    ("share", Action { verb: Wording { singular: "shared", plural: "shared" } }),
     ("edit", Action { verb: Wording { singular: "edited", plural: "edited" } }),
     ("like", Action { verb: Wording { singular: "likes", plural: "like" }, importance: -1 }),
   ])
@@ -30,6 +32,26 @@ fn main() {
 
 demo/main.stet is a longer program, with order-sensitive actions. Build it with `stet build demo/main.stet -o tmp/demo`.
 
+## Several actions in one sentence
+Each sentence above is one clause: some actors, an action and some objects. Set `max_clauses` to let a sentence have several, which leaves more room for other people's news. With the same `actions`:
+
+```stet
+events = [
+  Event { actor: "Ana", action: "create", object: "the plan" },
+  Event { actor: "Ana", action: "edit", object: "the plan" },
+  Event { actor: "Ana", action: "edit", object: "the plan" },
+  Event { actor: "Ana", action: "share", object: "the budget" },
+]
+
+summary = activity.summarize(events, actions, Options { max_clauses: 3 })
+Console.print(summary.paragraph())  // Ana created and edited the plan, and shared the budget.
+for clause in summary.sentences[0].clauses() {
+  Console.print("{clause.action} {clause.events}")  // create [0], edit [1, 2] and share [3]
+}
+```
+
+Clauses join if they have the same actors and equally important actions. Order-sensitive ones only join each other, on the same objects, and only if nothing else happened to those objects in between. A joined sentence counts once against `max_sentences`, and is told whole or counted whole. NOTES.md has the exact rules.
+
 ## What goes in
 An `Event` holds three ids. Actors and objects share their ids, so that "Ana mentioned you" works. If users and documents are numbered separately, write ids such as `user:7` and `doc:7`.
 
@@ -50,9 +72,10 @@ Give order-sensitive actions that undo each other, such as locking and unlocking
 | `max_sentences` | `5` | Events that don't fit go in the closing count |
 | `max_names` | `3` | A longer list is cut short, as in "Ana, Ben and 7 others". At least 2 |
 | `event_noun` | update, updates | What the closing count calls events |
+| `max_clauses` | `1` | The most clauses in a sentence, as in "Ana **created and edited** the plan". At least 1 |
 
 ## What comes out
-A `Summary` has `sentences`, an optional `closing_count`, and `paragraph()` to join their texts. Each sentence and the closing count has its `text` and its `events`, which are positions in your list. A sentence also has the ids of its `actors`, `action` and `objects`. The text is plain English, so escape it before you put it in HTML.
+A `Summary` has `sentences`, an optional `closing_count`, and `paragraph()` to join their texts. Each sentence and the closing count has its `text` and its `events`, which are positions in your list. A sentence also has the ids of its `actors`, and `clauses()` gives its clauses in the order told, each with its `action`, `objects` and `events`. The sentence's own `action` and `objects` are its first clause's. The text is plain English, so escape it before you put it in HTML.
 
 `summarize` fails with `:unknown_action(id)` if an action has no wording, and with `:unknown_name(id)` if `names` is given and lacks an actor or object other than the reader.
 
@@ -65,17 +88,21 @@ The grouping is greedy. It favors large groups, but may miss the largest, and ma
 | Everyone follows everyone else | 1 s | 7 s |
 | A crowd, each of whom likes some of the same 20 things | 3 s | 48 s |
 
+Joining clauses took at most about twice as long as not joining them, for 200,000 events in each shape that we tried.
+
 ## How sure you can be
 **Proved** of `summarize`, for any events, actions and options:
 - It always ends and never panics, short of running out of memory.
 - It fails exactly when an action or a name is missing, and the id that it reports is a missing one.
-- Each of a sentence's `actors` did its `action` to each of its `objects`, and its `events` are such events.
-- Each event is in exactly one sentence or in the closing count, and their positions are in rising order.
-- Between an order-sensitive sentence's first and last events, every event on its objects is one of its own.
-- Sentences about more important actions come first. Within one importance, order-sensitive sentences come first, and then the others by their combinations of actor and object. Those that tie are told oldest first.
+- Each of a sentence's `actors` did each clause's `action` to each of that clause's `objects`, and the clause's `events` are such events.
+- A sentence has at most `max_clauses` clauses, oldest first. It has all their `events`, and the first one's `action` and `objects`. They're equally important, and either none is order-sensitive, or all are and have the same objects.
+- When nothing is left to the closing count, the clauses are exactly those that you'd get without joining, each once.
+- Each event is in exactly one clause of one sentence or in the closing count, and their positions are in rising order.
+- Between the first and last events of an order-sensitive clause or sentence, every event on its objects is one of its own.
+- Sentences about more important actions come first. Within one importance, order-sensitive sentences come first, and then the others by the combinations of actor and object in all their clauses. Those that tie are told oldest first.
 - There are at most `max_sentences`. There's only a closing count once they're all used and some event is left, and no event in it is more important than one that's told.
-- Order-sensitive events of equal importance on one object are told in the order that they happened. Any that go in the closing count are older than all that are told.
-- A sentence's text is exactly what english.stet says for its `actors`, `action` and `objects`: the names, the verb's form, the ending and the punctuation. A list that's cut short accounts for each id once, by name or in its count. The reader is always "you" or "yourself", and is never among the counted. Nobody else is given those words.
+- Order-sensitive events of equal importance on one object are told in the order that they happened, within a sentence as well as between sentences. Any that go in the closing count are older than all that are told.
+- A sentence's text is exactly what english.stet says for its `actors` and clauses: the names, each verb's form, the endings and the punctuation. Verbs only share a list of objects if they have the same ids. A list that's cut short accounts for each id once, by name or in its count. The reader is always "you" or "yourself", and is never among the counted. Nobody else is given those words.
 - The closing count's text gives the number of its `events`, and `paragraph()` is all the texts in order.
 
 **Where the proofs stop:**
@@ -84,8 +111,9 @@ The grouping is greedy. It favors large groups, but may miss the largest, and ma
 - The events are taken to be oldest first, and Stet's own sorts and collections to do what they claim.
 
 **Only tested**, by examples, generated histories and exhaustive small ones:
-- That events are joined at all. A sentence for each event would satisfy the proofs. The tests check that no two sentences could have been one. That a larger group goes before a smaller one is only tried on a few examples, and doesn't always hold.
+- That events are grouped at all. A sentence for each event would satisfy the proofs. The tests check that no two clauses could have been one. That a larger group goes before a smaller one is only tried on a few examples, and doesn't always hold.
+- That clauses are joined at all, and which sentence each goes into. The tests compare that with a slow model.
 - Which sentences of one importance are left out, apart from the order-sensitive rule above. That's proved of the ranking step, but only tested of `summarize`.
 - That `actors` and `objects` are in the order that they first appear, and the wording of a failure.
 
-No time is proved. test/growth.stet fails if a workflow of order-sensitive events is much slower than as many unrelated events. test/large.stet prints the times of other shapes, and doesn't fail if they grow.
+No time is proved. test/growth.stet fails if a workflow of order-sensitive events is much slower than as many unrelated events. test/joining_time.stet fails if joining takes over 2.5 times as long as not joining. test/large.stet prints the times of other shapes, and doesn't fail if they grow.
