@@ -65,9 +65,7 @@ pub spec fn is_made_of_its_clauses(sentence: Sentence) -> Bool {
   clauses = clauses_of(sentence)
   sentence.action == clauses[0].action
     and sentence.objects == clauses[0].objects
-    and every position: Size {
-      sentence.events.count_of(position) == clauses.sum(clause => clause.events.count_of(position))
-    }
+    and is_permutation(sentence.events, clauses.flat_map(clause => clause.events))
 }
 
 // The sentence's events are equally important, and all order-sensitive or none. If they are,

@@ -89,6 +89,7 @@ spec fn are_sorted_clauses_of(clauses: [Clause], singles: [Sentence]) -> Bool {
 
 spec fn are_events_in(positions: [Size], clauses: [Clause]) -> Bool {
   is_ascending(positions)
+    and is_permutation(positions, clauses.flat_map(clause => clause.events))
     and positions.size == clauses.sum(clause => clause.events.size)
     and (every position: Size {
       positions.count_of(position) == times_in_clauses(clauses, position)
@@ -414,6 +415,10 @@ proof fn sentence_keeps_time_order(
   require every position: Size { sentence.events.count_of(position) <= 1 }
 
   claim rules.keeps_time_order_within(sentence, events, actions)
+
+  prove every position: Size { times_in_clauses(clauses, position) <= 1 } by {
+    clause_events_add_up(clauses, position)
+  }
 
   prove every j in 0..clauses.size {
     every i in 0..j {
