@@ -164,7 +164,8 @@ pub fn summarize(
   sentences = join_clauses(singles_for(clauses, events, actions, options), events, actions, options)
   spec all = sentences
   (told, left_out) = ranking.choose(sentences, actions, options.max_sentences)
-  summary = Summary { sentences: told, closing_count: closing_count_for(left_out, options) }
+  closing_count = closing_count_for(left_out, told.size > 0, options)
+  summary = Summary { sentences: told, closing_count }
   proof nothing_is_lost(all, left_out, summary, events.size)
   proof ranking_is_fair(all, left_out, summary, events, actions)
   proof clauses_keep_time_order(all, events, actions, options)
@@ -392,10 +393,14 @@ fn events_in(clauses: [Clause]) -> List<Size> {
   positions
 }
 
-fn closing_count_for(left_out: [Sentence], options: Options) -> ClosingCount? {
+fn closing_count_for(
+  left_out: [Sentence],
+  is_after_sentences: Bool,
+  options: Options,
+) -> ClosingCount? {
   claim (result is none) == left_out.is_empty()
   claim if result is some(count) {
-    count.text == english.count_text(count.events.size, options.max_sentences > 0, options)
+    count.text == english.count_text(count.events.size, is_after_sentences, options)
   }
 
   claim if result is some(count) {
@@ -405,5 +410,5 @@ fn closing_count_for(left_out: [Sentence], options: Options) -> ClosingCount? {
   if left_out.is_empty() { return none }
   events = left_out.flat_map(sentence => sentence.events).sorted()
   proof sorting_keeps_events(events, left_out)
-  ClosingCount { text: phrases.closing_count(events.size, options), events }
+  ClosingCount { text: phrases.closing_count(events.size, is_after_sentences, options), events }
 }

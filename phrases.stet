@@ -58,12 +58,12 @@ fn part(actors: [Text], clauses: [Clause], actions: Map<Text, Action>, options: 
   "{joined(verbs, " and ")} {what}{ending}"
 }
 
-pub fn closing_count(count: Size, options: Options) -> Text {
-  claim result == english.count_text(count, options.max_sentences > 0, options)
+pub fn closing_count(count: Size, is_after_sentences: Bool, options: Options) -> Text {
+  claim result == english.count_text(count, is_after_sentences, options)
 
   number = count.with_commas()
   noun = form_for(count, options.event_noun)
-  if options.max_sentences == 0 { "{number} {noun}." } else { "And {number} more {noun}." }
+  if is_after_sentences { "And {number} more {noun}." } else { "{number} {noun}." }
 }
 
 fn form_for(count: Size, wording: Wording) -> Str {
