@@ -55,6 +55,9 @@ pub data Options {
   event_noun: Wording = Wording { singular: "update", plural: "updates" },
   // A sentence may tell this many actions by the same actors, as in "Ana created and edited it".
   max_clauses: ClauseLimit = 1,
+  // A sentence whose only actor is the reader goes in the closing count, and takes no room. It's
+  // still told if it's order-sensitive and may undo a change that's told.
+  skip_own_sentences: Bool = false,
 }
 
 // Each of its sentence's actors did the action to each of the objects.
@@ -107,6 +110,8 @@ pub fn summarize(
   actions: Map<Text, Action>,
   options: Options = Options {},
 ) -> Summary fails Problem {
+  spec skipped = options.skipped_actor()
+
   claim terminates
   claim succeeds == every event in events {
     actions.has(event.action) and options.can_name(event.actor) and options.can_name(event.object)
@@ -116,12 +121,15 @@ pub fn summarize(
   claim if fails :unknown_name(id) { not options.can_name(id) }
   claim if succeeds { result.sentences.size <= options.max_sentences }
   claim if succeeds and result.closing_count is some(count) {
-    result.sentences.size == options.max_sentences and count.events.size > 0
+    count.events.size > 0 and if skipped is none { result.sentences.size == options.max_sentences }
   }
 
   claim if succeeds { ranking.is_most_important_first(result.sentences, actions) }
   claim if succeeds { ranking.is_in_order(result.sentences, actions) }
-  claim if succeeds { rules.counts_least_important(result, events, actions) }
+  claim if succeeds {
+    rules.counts_least_important(result, events, actions, skipped)
+  }
+
   claim if succeeds { rules.keeps_time_order(result, events, actions) }
   claim if succeeds { rules.covers_each_once(result, events.size) }
   claim if succeeds {
@@ -163,11 +171,12 @@ pub fn summarize(
   spec found = clauses
   sentences = join_clauses(singles_for(clauses, events, actions, options), events, actions, options)
   spec all = sentences
-  (told, left_out) = ranking.choose(sentences, actions, options.max_sentences)
+  (told, left_out) =
+    ranking.choose(sentences, actions, options.max_sentences, options.skipped_actor())
   closing_count = closing_count_for(left_out, told.size > 0, options)
   summary = Summary { sentences: told, closing_count }
   proof nothing_is_lost(all, left_out, summary, events.size)
-  proof ranking_is_fair(all, left_out, summary, events, actions)
+  proof ranking_is_fair(all, left_out, summary, events, actions, skipped)
   proof clauses_keep_time_order(all, events, actions, options)
   proof clauses_are_kept(found, all, summary.sentences, left_out)
   summary
@@ -217,6 +226,11 @@ fn Options.can_name(self, id: Str) -> Bool {
 
   names = @names else return true
   @reader == id or names.has(id)
+}
+
+// Returns whose sentences to skip, if anyone's.
+fn Options.skipped_actor(self) -> Text? {
+  if @skip_own_sentences { @reader } else { none }
 }
 
 // Tells every event, in no particular order.

@@ -1,7 +1,8 @@
 // Chooses which sentences are told, and in what order.
 
 import ./activity { Action, Sentence }
-import ./rules { clauses_of }
+import ./rules { clauses_of, is_own }
+import ./skipping
 
 pub spec fn importance(sentence: Sentence, actions: Map<Text, Action>) -> Int {
   actions.get(sentence.action)?.importance else 0
@@ -58,33 +59,57 @@ pub spec fn goes_before(a: Sentence, b: Sentence, actions: Map<Text, Action>) ->
 }
 
 // A higher rank is kept, and so are the newest of sentences that tie.
-pub spec fn are_best(told: [Sentence], left_out: [Sentence], actions: Map<Text, Action>) -> Bool {
+pub spec fn is_kept_over(a: Sentence, b: Sentence, actions: Map<Text, Action>) -> Bool {
+  outranks(a, b, actions) or (not outranks(b, a, actions) and age(a) <= age(b))
+}
+
+// The later of these may undo the earlier: they're order-sensitive, equally important and share an
+// object.
+pub spec fn may_undo(a: Sentence, b: Sentence, actions: Map<Text, Action>) -> Bool {
+  is_sensitive(a, actions)
+    and is_sensitive(b, actions)
+    and importance(a, actions) == importance(b, actions)
+    and any object in a.objects { b.objects.has(object) }
+}
+
+// Nothing better is left out, apart from the skipped actor's sentences that undo nothing that's
+// told.
+pub spec fn are_best(
+  told: [Sentence],
+  left_out: [Sentence],
+  actions: Map<Text, Action>,
+  skipped: Text?,
+) -> Bool {
   every kept in told {
     every other in left_out {
-      outranks(kept, other, actions)
-        or (not outranks(other, kept, actions) and age(kept) <= age(other))
+      is_kept_over(kept, other, actions)
+        or (is_own(other, skipped) and not may_undo(kept, other, actions))
     }
   }
 }
 
 // Returns the most important sentences in the order to tell them, and then those that were left
-// out.
+// out. If an actor is `skipped`, their own sentences give way as skipping.stet says.
 pub fn choose(
   take sentences: List<Sentence>,
   actions: Map<Text, Action>,
   limit: Size,
+  skipped: Text?,
 ) -> (List<Sentence>, List<Sentence>) {
   proved require every sentence in sentences { can_rank(sentence, actions) }
-  claim result.0.size == min(limit, old sentences.size)
+  claim result.0.size <= limit
+  claim if skipped is none { result.0.size == min(limit, old sentences.size) }
   claim result.0.size + result.1.size == old sentences.size
   claim is_permutation(result.0 + result.1, old sentences)
   claim every told in result.0 { (old sentences).has(told) }
   claim every left_out in result.1 { (old sentences).has(left_out) }
   claim is_in_order(result.0, actions)
-  claim are_best(result.0, result.1, actions)
+  claim are_best(result.0, result.1, actions, skipped)
   claim is_most_important_first(result.0, actions)
   claim every told in result.0 {
-    every left_out in result.1 { importance(told, actions) >= importance(left_out, actions) }
+    every left_out in result.1 {
+      importance(told, actions) >= importance(left_out, actions) or is_own(left_out, skipped)
+    }
   }
 
   // Of sentences that tie, the newest are kept, so "closed" doesn't crowd out a later "reopened".
@@ -95,7 +120,11 @@ pub fn choose(
     (weight(sentence, actions), sentence.events[0])
   })
 
-  var kept = sentences.split_off(max(sentences.size - limit, 0))
+  var kept = if skipped is some(reader) {
+    skipping.split_off_told(edit sentences, actions, limit, reader)
+  } else {
+    sentences.split_off(max(sentences.size - limit, 0))
+  }
 
   // But they're told oldest first, as a reader would assume.
   put_in_order(edit kept, actions)

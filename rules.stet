@@ -126,16 +126,28 @@ spec fn importance_at(position: Size, events: [Event], actions: Map<Text, Action
   actions.get(event.action)?.importance else 0
 }
 
-// No event in the closing count is more important than one that's told.
+pub spec fn is_by(position: Size, actor: Text?, events: [Event]) -> Bool {
+  position < events.size and actor == events[position].actor
+}
+
+// The reader is the sentence's only actor.
+pub spec fn is_own(sentence: Sentence, reader: Text?) -> Bool {
+  reader is some(id) and every actor in sentence.actors { actor == id }
+}
+
+// No event in the closing count is more important than one that's told, unless its actor is
+// skipped.
 pub spec fn counts_least_important(
   summary: Summary,
   events: [Event],
   actions: Map<Text, Action>,
+  skipped: Text?,
 ) -> Bool {
   every sentence in summary.sentences {
     every told in sentence.events {
       every counted in counted_in(summary) {
         importance_at(told, events, actions) >= importance_at(counted, events, actions)
+          or is_by(counted, skipped, events)
       }
     }
   }

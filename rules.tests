@@ -53,8 +53,26 @@ test "only an order-sensitive sentence minds an event in between" {
 test "a more important event can't be left to the closing count" {
   events = events_of("Ana edit a, Ben mention Cy")
   actions = sample_actions()
-  claim counts_least_important(summary_of([sentence("Ben mention Cy", [1])], [0]), events, actions)
-  claim not counts_least_important(summary_of([sentence("Ana edit a", [0])], [1]), events, actions)
+  claim counts_least_important(
+    summary_of([sentence("Ben mention Cy", [1])], [0]),
+    events,
+    actions,
+    none,
+  )
+  claim not counts_least_important(
+    summary_of([sentence("Ana edit a", [0])], [1]),
+    events,
+    actions,
+    none,
+  )
+}
+
+test "only the skipped actor's more important event may be counted" {
+  events = events_of("Ana edit a, Ben mention Cy")
+  summary = summary_of([sentence("Ana edit a", [0])], [1])
+  claim counts_least_important(summary, events, sample_actions(), "Ben")
+  claim not counts_least_important(summary, events, sample_actions(), "Ana")
+  claim not counts_least_important(summary, events, sample_actions(), "Cy")
 }
 
 test "a change can't be told after, or in place of, one that undid it" {

@@ -135,18 +135,19 @@ proof fn ranking_is_fair(
   summary: Summary,
   events: [Event],
   actions: Map<Text, Action>,
+  skipped: Text?,
 ) {
   spec told = summary.sentences
 
   require is_permutation(told + left_out, all)
   require every position: Size { times_told(all, position) <= 1 }
   require are_sound(told, events, actions) and are_sound(left_out, events, actions)
-  require ranking.is_in_order(told, actions) and ranking.are_best(told, left_out, actions)
+  require ranking.is_in_order(told, actions) and ranking.are_best(told, left_out, actions, skipped)
   require every position in rules.counted_in(summary) {
     any sentence in left_out { sentence.events.has(position) }
   }
 
-  claim rules.counts_least_important(summary, events, actions)
+  claim rules.counts_least_important(summary, events, actions, skipped)
   claim rules.keeps_time_order(summary, events, actions)
 
   prove every j in 0..told.size {
