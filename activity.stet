@@ -110,7 +110,7 @@ pub fn summarize(
   actions: Map<Text, Action>,
   options: Options = Options {},
 ) -> Summary fails Problem {
-  spec skipped = options.skipped_actor()
+  spec skipped = if options.skip_own_sentences { options.reader } else { none }
 
   claim terminates
   claim succeeds == every event in events {
@@ -122,6 +122,11 @@ pub fn summarize(
   claim if succeeds { result.sentences.size <= options.max_sentences }
   claim if succeeds and result.closing_count is some(count) {
     count.events.size > 0 and if skipped is none { result.sentences.size == options.max_sentences }
+  }
+
+  claim if succeeds { ranking.skips_own(result.sentences, actions, skipped) }
+  claim if succeeds and result.sentences.size < options.max_sentences {
+    rules.may_leave_room(result, events, actions, skipped)
   }
 
   claim if succeeds { ranking.is_most_important_first(result.sentences, actions) }
@@ -161,24 +166,35 @@ pub fn summarize(
     count.text == english.count_text(count.events.size, result.sentences.size > 0, options)
   }
 
+  // The best sentences are told, unless they're skipped, and only skipping makes room for more.
+  claim if succeeds {
+    ranking.tells_best(
+      result.sentences,
+      ranking.worst_first(find_sentences(events, actions, options), actions),
+      options.max_sentences,
+      skipped,
+    )
+  }
+
   for event in events {
     if not actions.has(event.action) { fail :unknown_action(event.action) }
     if not options.can_name(event.actor) { fail :unknown_name(event.actor) }
     if not options.can_name(event.object) { fail :unknown_name(event.object) }
   }
 
-  clauses = find_clauses(events, actions)
-  spec found = clauses
-  sentences = join_clauses(singles_for(clauses, events, actions, options), events, actions, options)
+  sentences = find_sentences(events, actions, options)
   spec all = sentences
+  proof none_is_repeated(all)
+  proof actors_did_the_events(all, events, actions)
   (told, left_out) =
     ranking.choose(sentences, actions, options.max_sentences, options.skipped_actor())
   closing_count = closing_count_for(left_out, told.size > 0, options)
   summary = Summary { sentences: told, closing_count }
   proof nothing_is_lost(all, left_out, summary, events.size)
   proof ranking_is_fair(all, left_out, summary, events, actions, skipped)
+  proof spare_room_is_fair(all, left_out, summary, events, actions, skipped)
   proof clauses_keep_time_order(all, events, actions, options)
-  proof clauses_are_kept(found, all, summary.sentences, left_out)
+  proof clauses_are_kept(find_clauses(events, actions), all, summary.sentences, left_out)
   summary
 }
 
@@ -195,6 +211,18 @@ pub proof fn joining_keeps_clauses(
       and joined.closing_count is none
       and plain.closing_count is none {
     rules.times_given(joined.sentences, clause) == rules.times_given(plain.sentences, clause)
+  }
+}
+
+// Whatever the reader is told about other people without skipping, they're still told with it.
+pub proof fn skipping_keeps_news(events: [Event], actions: Map<Text, Action>, options: Options) {
+  claim if summarize(events, actions, Options {
+    ..options,
+    skip_own_sentences: false,
+  }) returns plain and summarize(events, actions, options) returns skipping {
+    every sentence in plain.sentences {
+      rules.is_own(sentence, options.reader) or skipping.sentences.has(sentence)
+    }
   }
 }
 
@@ -234,6 +262,13 @@ fn Options.skipped_actor(self) -> Text? {
 }
 
 // Tells every event, in no particular order.
+fn find_sentences(events: [Event], actions: Map<Text, Action>, options: Options) -> List<Sentence> {
+  proved require can_tell(events, actions, options)
+
+  singles = singles_for(find_clauses(events, actions), events, actions, options)
+  join_clauses(singles, events, actions, options)
+}
+
 fn find_clauses(events: [Event], actions: Map<Text, Action>) -> List<Clause> {
   proved require every event in events { actions.has(event.action) }
   claim every clause in result { is_clause(clause, events, actions) }

@@ -63,6 +63,12 @@ pub spec fn is_kept_over(a: Sentence, b: Sentence, actions: Map<Text, Action>) -
   outranks(a, b, actions) or (not outranks(b, a, actions) and age(a) <= age(b))
 }
 
+pub spec fn is_worst_first(sentences: [Sentence], actions: Map<Text, Action>) -> Bool {
+  every j in 0..sentences.size {
+    every i in 0..j { is_kept_over(sentences[j], sentences[i], actions) }
+  }
+}
+
 // The later of these may undo the earlier: they're order-sensitive, equally important and share an
 // object.
 pub spec fn may_undo(a: Sentence, b: Sentence, actions: Map<Text, Action>) -> Bool {
@@ -88,6 +94,41 @@ pub spec fn are_best(
   }
 }
 
+// The best that fit are told, apart from the skipped actor's own. If nobody is skipped, that's all.
+pub spec fn tells_best(told: [Sentence], sorted: [Sentence], limit: Size, skipped: Text?) -> Bool {
+  best = sorted[max(sorted.size - limit, 0)..]
+  (every sentence in best { is_own(sentence, skipped) or told.has(sentence) })
+    and if skipped is none {
+      every sentence in told { best.has(sentence) }
+    }
+}
+
+// A sentence of the skipped actor's own is only told if it may undo an older one that's told.
+pub spec fn skips_own(told: [Sentence], actions: Map<Text, Action>, skipped: Text?) -> Bool {
+  every sentence in told {
+    if is_own(sentence, skipped) {
+      any other in told {
+        other != sentence and age(other) >= age(sentence) and may_undo(other, sentence, actions)
+      }
+    }
+  }
+}
+
+// None of the skipped actor's own sentences can undo anything.
+pub spec fn can_skip_all(
+  sentences: [Sentence],
+  actions: Map<Text, Action>,
+  skipped: Text?,
+) -> Bool {
+  every sentence in sentences {
+    not (is_own(sentence, skipped) and is_sensitive(sentence, actions))
+  }
+}
+
+pub spec fn are_distinct(sentences: [Sentence]) -> Bool {
+  sentences.all_distinct(sentence => sentence)
+}
+
 // Returns the most important sentences in the order to tell them, and then those that were left
 // out. If an actor is `skipped`, their own sentences give way as skipping.stet says.
 pub fn choose(
@@ -105,6 +146,11 @@ pub fn choose(
   claim every left_out in result.1 { (old sentences).has(left_out) }
   claim is_in_order(result.0, actions)
   claim are_best(result.0, result.1, actions, skipped)
+  claim if are_distinct(old sentences) { skips_own(result.0, actions, skipped) }
+  claim if can_skip_all(old sentences, actions, skipped) {
+    result.0.size == limit or every left_out in result.1 { is_own(left_out, skipped) }
+  }
+
   claim is_most_important_first(result.0, actions)
   claim every told in result.0 {
     every left_out in result.1 {
@@ -112,14 +158,10 @@ pub fn choose(
     }
   }
 
-  // Of sentences that tie, the newest are kept, so "closed" doesn't crowd out a later "reopened".
-  spec all = sentences
-  sentences.sort_by(sentence => {
-    // The sort only weighs the sentences that it was given, so each of them can be ranked.
-    prove all.has(sentence)
-    (weight(sentence, actions), sentence.events[0])
-  })
+  claim tells_best(result.0, worst_first(old sentences, actions), limit, skipped)
 
+  // Of sentences that tie, the newest are kept, so "closed" doesn't crowd out a later "reopened".
+  sentences = worst_first(sentences, actions)
   var kept = if skipped is some(reader) {
     skipping.split_off_told(edit sentences, actions, limit, reader)
   } else {
@@ -129,6 +171,21 @@ pub fn choose(
   // But they're told oldest first, as a reader would assume.
   put_in_order(edit kept, actions)
   (kept, sentences)
+}
+
+pub fn worst_first(take sentences: List<Sentence>, actions: Map<Text, Action>) -> List<Sentence> {
+  proved require every sentence in sentences { can_rank(sentence, actions) }
+  claim is_permutation(result, old sentences) and result.size == old sentences.size
+  claim is_worst_first(result, actions)
+
+  spec all = sentences
+  sentences.sort_by(sentence => {
+    // The sort only weighs the sentences that it was given, so each of them can be ranked.
+    prove all.has(sentence)
+    (weight(sentence, actions), sentence.events[0])
+  })
+
+  sentences
 }
 
 // Puts sentences in the order to tell them.

@@ -135,6 +135,20 @@ pub spec fn is_own(sentence: Sentence, reader: Text?) -> Bool {
   reader is some(id) and every actor in sentence.actors { actor == id }
 }
 
+// With room to spare, only the skipped actor's events are counted. That needn't hold if they did
+// something order-sensitive, since somebody else's change may not fit together with theirs.
+pub spec fn may_leave_room(
+  summary: Summary,
+  events: [Event],
+  actions: Map<Text, Action>,
+  skipped: Text?,
+) -> Bool {
+  (every position in counted_in(summary) { is_by(position, skipped, events) })
+    or any position in 0..events.size {
+      is_by(position, skipped, events) and is_sensitive_at(position, events, actions)
+    }
+}
+
 // No event in the closing count is more important than one that's told, unless its actor is
 // skipped.
 pub spec fn counts_least_important(

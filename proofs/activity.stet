@@ -102,6 +102,19 @@ spec fn are_sound(sentences: [Sentence], events: [Event], actions: Map<Text, Act
   }
 }
 
+// The sentence's actors did all its events.
+spec fn has_its_actors(sentence: Sentence, events: [Event]) -> Bool {
+  every position in sentence.events {
+    position < events.size and sentence.actors.has(events[position].actor)
+  }
+}
+
+proof fn actors_did_the_events(sentences: [Sentence], events: [Event], actions: Map<Text, Action>) {
+  require every sentence in sentences { rules.is_faithful(sentence, events, actions) }
+
+  claim every sentence in sentences { has_its_actors(sentence, events) }
+}
+
 spec fn are_apart(a: Sentence, b: Sentence) -> Bool {
   every position in a.events { not b.events.has(position) }
 }
@@ -112,6 +125,19 @@ proof fn two_are_apart(sentences: [Sentence], i: Int, j: Int) {
   require every position: Size { times_told(sentences, position) <= 1 }
 
   claim are_apart(sentences[i], sentences[j])
+}
+
+proof fn none_is_repeated(sentences: [Sentence]) {
+  require every sentence in sentences { sentence.events.size > 0 }
+  require every position: Size { times_told(sentences, position) <= 1 }
+
+  claim ranking.are_distinct(sentences)
+
+  prove every j in 0..sentences.size {
+    every i in 0..j { sentences[i] != sentences[j] }
+  } by {
+    two_are_apart(sentences, i, j)
+  }
 }
 
 // If the newer sentence had the earlier event on some object, it would interrupt the older one.
@@ -142,6 +168,7 @@ proof fn ranking_is_fair(
   require is_permutation(told + left_out, all)
   require every position: Size { times_told(all, position) <= 1 }
   require are_sound(told, events, actions) and are_sound(left_out, events, actions)
+  require every sentence in left_out { has_its_actors(sentence, events) }
   require ranking.is_in_order(told, actions) and ranking.are_best(told, left_out, actions, skipped)
   require every position in rules.counted_in(summary) {
     any sentence in left_out { sentence.events.has(position) }
@@ -165,5 +192,25 @@ proof fn ranking_is_fair(
     }
   } by {
     older_happened_before(left_out[j], told[i], events, actions)
+  }
+}
+
+proof fn spare_room_is_fair(
+  all: [Sentence],
+  left_out: [Sentence],
+  summary: Summary,
+  events: [Event],
+  actions: Map<Text, Action>,
+  skipped: Text?,
+) {
+  require are_sound(all, events, actions) and every sentence in left_out { all.has(sentence) }
+  require every sentence in all { has_its_actors(sentence, events) }
+  require every position in rules.counted_in(summary) {
+    any sentence in left_out { sentence.events.has(position) }
+  }
+
+  claim if not ranking.can_skip_all(all, actions, skipped)
+      or (every sentence in left_out { rules.is_own(sentence, skipped) }) {
+    rules.may_leave_room(summary, events, actions, skipped)
   }
 }
