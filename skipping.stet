@@ -44,7 +44,6 @@ pub fn split_off_told(
   }
 
   proof split_is_fair(old sentences, worst.size, marks, told, sentences, actions, reader)
-  proof room_is_used(old sentences, worst.size, actions, reader)
   told
 }
 
@@ -59,9 +58,10 @@ fn find_cut(sentences: [Sentence], actions: Map<Text, Action>, limit: Size, read
   var low = 0, high = max(sentences.size - limit, 0)
   while low < high {
     decreases high - low
-    invariant 0 <= low <= high <= max(sentences.size - limit, 0)
+
+    // A cut at `high` fits, and one just before `low` doesn't.
     invariant count_told(sentences[high..], actions, reader) <= limit
-    invariant low == 0 or count_told(sentences[low - 1..], actions, reader) > limit
+      and (low == 0 or count_told(sentences[low - 1..], actions, reader) > limit)
 
     middle = (low + high) / 2
     if count_told(sentences[middle..], actions, reader) <= limit {

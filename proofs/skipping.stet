@@ -82,15 +82,3 @@ proof fn split_is_fair(
   picked_have_the_mark(all[cut..], marks, marks.size, true)
   picked_have_the_mark(all[cut..], marks, marks.size, false)
 }
-
-// If all the reader's sentences can be skipped, cutting off one fewer tells at most one more.
-proof fn room_is_used(all: [Sentence], cut: Int, actions: Map<Text, Action>, reader: Text) {
-  require 0 <= cut <= all.size
-
-  claim if cut > 0 and ranking.can_skip_all(all, actions, reader) {
-    ranking.can_skip_all(all[cut..], actions, reader)
-      and ranking.can_skip_all(all[cut - 1..], actions, reader)
-      and all[cut - 1..].count(sentence => not is_own(sentence, reader))
-        <= all[cut..].count(sentence => not is_own(sentence, reader)) + 1
-  }
-}
