@@ -52,6 +52,24 @@ for clause in summary.sentences[0].clauses() {
 
 Clauses join if they have the same actors and equally important actions. Order-sensitive ones only join each other, on the same objects, and only if nothing else happened to those objects in between. A joined sentence counts once against `max_sentences`, and is told whole or counted whole. NOTES.md has the exact rules.
 
+## Skipping what the reader did
+People know what they did themselves. Set `skip_own_sentences` to give that room to other people's news:
+
+```stet
+events = [
+  Event { actor: "Di", action: "edit", object: "the plan" },
+  Event { actor: "Di", action: "edit", object: "the budget" },
+  Event { actor: "Cy", action: "like", object: "the plan" },
+]
+
+summary = activity.summarize(events, actions, Options { reader: "Di", skip_own_sentences: true })
+Console.print(summary.paragraph())  // Cy likes the plan. And 2 more updates.
+```
+
+A sentence whose only actor is the reader goes in the closing count, however important it is, and doesn't count against `max_sentences`. "You and Ana edited the plan" and "Ana mentioned you" are still told. If nothing is left to tell, the summary reads "2 updates."
+
+There's one exception, so that a summary doesn't end on a change that the reader has undone. Their order-sensitive sentence is still told if it follows an equally important order-sensitive one that's told on the same object, as in "Ben locked the plan. You unlocked the plan." Both count against `max_sentences`. If they don't fit together, both go in the closing count, along with all that ranks lower.
+
 ## What goes in
 An `Event` holds three ids. Actors and objects share their ids, so that "Ana mentioned you" works. If users and documents are numbered separately, write ids such as `user:7` and `doc:7`.
 
@@ -73,6 +91,7 @@ Give order-sensitive actions that undo each other, such as locking and unlocking
 | `max_names` | `3` | A longer list is cut short, as in "Ana, Ben and 7 others". At least 2 |
 | `event_noun` | update, updates | What the closing count calls events |
 | `max_clauses` | `1` | The most clauses in a sentence, as in "Ana **created and edited** the plan". At least 1 |
+| `skip_own_sentences` | `false` | Leave sentences whose only actor is the reader to the closing count |
 
 ## What comes out
 A `Summary` has `sentences`, an optional `closing_count`, and `paragraph()` to join their texts. Each sentence and the closing count has its `text` and its `events`, which are positions in your list. A sentence also has the ids of its `actors`, and `clauses()` gives its clauses in the order told, each with its `action`, `objects` and `events`. The sentence's own `action` and `objects` are its first clause's. The text is plain English, so escape it before you put it in HTML.
@@ -88,7 +107,7 @@ The grouping is greedy. It favors large groups, but may miss the largest, and ma
 | Everyone follows everyone else | 1 s | 7 s |
 | A crowd, each of whom likes some of the same 20 things | 3 s | 48 s |
 
-Joining clauses took at most about twice as long as not joining them, for 200,000 events in each shape that we tried.
+Joining clauses took at most about twice as long as not joining them, for 200,000 events in each shape that we tried. Skipping the reader's sentences took up to about 1.6 times as long as not skipping with room for 5, and 3 times with room for 150,000.
 
 ## How sure you can be
 **Proved** of `summarize`, for any events, actions and options:
@@ -100,8 +119,10 @@ Joining clauses took at most about twice as long as not joining them, for 200,00
 - Each event is in exactly one clause of one sentence or in the closing count, and their positions are in rising order.
 - Between the first and last events of an order-sensitive clause or sentence, every event on its objects is one of its own.
 - Sentences about more important actions come first. Within one importance, order-sensitive sentences come first, and then the others by the combinations of actor and object in all their clauses. Those that tie are told oldest first.
-- There are at most `max_sentences`. There's only a closing count once they're all used and some event is left, and no event in it is more important than one that's told.
-- Order-sensitive events of equal importance on one object are told in the order that they happened, within a sentence as well as between sentences. Any that go in the closing count are older than all that are told.
+- There are at most `max_sentences`. There's only a closing count if some event is left, and without skipping, only once they're all used. No event in it is more important than one that's told, apart from the reader's when you skip those.
+- With skipping, every sentence that's told without it is still told, unless the reader is its only actor. One whose only actor is the reader is told only under the exception above.
+- With skipping, if the reader did nothing order-sensitive, other people's events are only counted once all of `max_sentences` are used.
+- Order-sensitive events of equal importance on one object are told in the order that they happened, within a sentence as well as between sentences. Any that go in the closing count are older than all that are told. That holds with skipping too.
 - A sentence's text is exactly what english.stet says for its `actors` and clauses: the names, each verb's form, the endings and the punctuation. Verbs only share a list of objects if they have the same ids. A list that's cut short accounts for each id once, by name or in its count. The reader is always "you" or "yourself", and is never among the counted. Nobody else is given those words.
 - The closing count's text gives the number of its `events`, and `paragraph()` is all the texts in order.
 
@@ -114,6 +135,7 @@ Joining clauses took at most about twice as long as not joining them, for 200,00
 - That events are grouped at all. A sentence for each event would satisfy the proofs. The tests check that no two clauses could have been one. That a larger group goes before a smaller one is only tried on a few examples, and doesn't always hold.
 - That clauses are joined at all, and which sentence each goes into. The tests compare that with a slow model.
 - Which sentences of one importance are left out, apart from the order-sensitive rule above. That's proved of the ranking step, but only tested of `summarize`.
+- With skipping, how much of the freed room is used if the reader did something order-sensitive, and that joining doesn't change which clauses are skipped when there's room for all.
 - That `actors` and `objects` are in the order that they first appear, and the wording of a failure.
 
-No time is proved. test/growth.stet fails if a workflow of order-sensitive events is much slower than as many unrelated events. test/joining_time.stet fails if joining takes over 2.5 times as long as not joining. test/large.stet prints the times of other shapes, and doesn't fail if they grow.
+No time is proved. test/growth.stet fails if a workflow of order-sensitive events is much slower than as many unrelated events. test/joining_time.stet fails if joining takes over 2.5 times as long as not joining, and test/skipping_time.stet if skipping takes over 8 times as long. test/large.stet prints the times of other shapes, and doesn't fail if they grow.
