@@ -68,7 +68,7 @@ Console.print(summary.paragraph())  // Cy likes the plan. And 2 more updates.
 
 A sentence whose only actor is the reader goes in the closing count, however important it is, and doesn't count against `max_sentences`. "You and Ana edited the plan" and "Ana mentioned you" are still told. If nothing is left to tell, the summary reads "2 updates."
 
-There's one exception, so that a summary doesn't end on a change that the reader has undone. Their order-sensitive sentence is still told if it follows an equally important order-sensitive one that's told on the same object, as in "Ben locked the plan. You unlocked the plan." Both count against `max_sentences`. If they don't fit together, both go in the closing count, along with all that ranks lower.
+There's one exception, so that a summary doesn't end on a change that the reader has undone. Their order-sensitive sentence is still told if it follows an equally important order-sensitive one that's told on the same object, as in "Ben locked the plan. You unlocked the plan." Both count against `max_sentences`. If the earlier one doesn't fit together with the reader's, it goes in the closing count, along with all that ranks lower.
 
 ## What goes in
 An `Event` holds three ids. Actors and objects share their ids, so that "Ana mentioned you" works. If users and documents are numbered separately, write ids such as `user:7` and `doc:7`.
