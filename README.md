@@ -115,27 +115,31 @@ Joining clauses took at most about twice as long as not joining them, for 200,00
 - It fails exactly when an action or a name is missing, and the id that it reports is a missing one.
 - Each of a sentence's `actors` did each clause's `action` to each of that clause's `objects`, and the clause's `events` are such events.
 - A sentence has at most `max_clauses` clauses, oldest first. It has all their `events`, and the first one's `action` and `objects`. They're equally important, and either none is order-sensitive, or all are and have the same objects.
-- When nothing is left to the closing count, the clauses are exactly those that you'd get without joining, each once.
+- Joining neither loses nor invents a clause. If nothing goes in the closing count either way, you get the same clauses with it as without.
 - Each event is in exactly one clause of one sentence or in the closing count, and their positions are in rising order.
 - Between the first and last events of an order-sensitive clause or sentence, every event on its objects is one of its own.
-- Sentences about more important actions come first. Within one importance, order-sensitive sentences come first, and then the others by the combinations of actor and object in all their clauses. Those that tie are told oldest first.
-- There are at most `max_sentences`. There's only a closing count if some event is left, and without skipping, only once they're all used. No event in it is more important than one that's told, apart from the reader's when you skip those.
-- With skipping, every sentence that's told without it is still told, unless the reader is its only actor. One whose only actor is the reader is told only under the exception above.
+- Sentences are told by rank, with more important actions first. Within one importance, order-sensitive sentences come first, and then the others by how many combinations of actor and object they tell. Those that tie are told oldest first.
+- A summary has at most `max_sentences` sentences, and only has a closing count if some event is left over.
+- Without skipping, sentences are only left out when there's no more room. The lowest in rank go first, and of those that tie, the oldest.
+- No event in the closing count is more important than one that's told, apart from the reader's when you skip those.
+- With skipping, every sentence that's told without it is still told, unless the reader is its only actor. One whose only actor is the reader is told only if it follows another that's told on one of its objects, and both are order-sensitive and equally important.
 - With skipping, if the reader did nothing order-sensitive, other people's events are only counted once all of `max_sentences` are used.
-- Order-sensitive events of equal importance on one object are told in the order that they happened, within a sentence as well as between sentences. Any that go in the closing count are older than all that are told. That holds with skipping too.
-- A sentence's text is exactly what english.stet says for its `actors` and clauses: the names, each verb's form, the endings and the punctuation. Verbs only share a list of objects if they have the same ids. A list that's cut short accounts for each id once, by name or in its count. The reader is always "you" or "yourself", and is never among the counted. Nobody else is given those words.
+- Order-sensitive events of equal importance on one object are told in the order that they happened, unless they're in the same clause. Any that go in the closing count are older than all that are told. That holds with skipping too.
+- A sentence's text is exactly what english.stet says for its `actors` and clauses: the names, each verb's form, the endings and the punctuation. Verbs only share a list of objects if they have the same ids. A list that's cut short accounts for each id once, by name or in its count. The reader is always "you" or "yourself", and is never one of the "7 others". Nobody else is given those words.
 - The closing count's text gives the number of its `events`, and `paragraph()` is all the texts in order.
 
 **Where the proofs stop:**
 - The rules are as written in rules.stet, ranking.stet and english.stet. A mistake in one of those would be proved too, so the tests judge summaries separately.
+- A clause doesn't say who acted last, even for an order-sensitive action. If Ana claims a ticket, then Ben, and then Ana again, it reads "Ana and Ben claimed the ticket."
 - Your names and wording go into the text as they are. Someone whose name is "You" or "Ana and Ben" reads that way, so vet the names that people choose.
 - The events are taken to be oldest first, and Stet's own sorts and collections to do what they claim.
 
 **Only tested**, by examples, generated histories and exhaustive small ones:
 - That events are grouped at all. A sentence for each event would satisfy the proofs. The tests check that no two clauses could have been one. That a larger group goes before a smaller one is only tried on a few examples, and doesn't always hold.
 - That clauses are joined at all, and which sentence each goes into. The tests compare that with a slow model.
-- Which sentences of one importance are left out, apart from the order-sensitive rule above. That's proved of the ranking step, but only tested of `summarize`.
-- With skipping, how much of the freed room is used if the reader did something order-sensitive, and that joining doesn't change which clauses are skipped when there's room for all.
+- Which of several equally important sentences get the room that skipping frees.
+- How much of that room is used if the reader did something order-sensitive. It can be none: a summary may read "7 updates." though somebody else's news would fit.
+- That joining doesn't change which clauses are skipped when there's room for all.
 - That `actors` and `objects` are in the order that they first appear, and the wording of a failure.
 
 No time is proved. test/growth.stet fails if a workflow of order-sensitive events is much slower than as many unrelated events. test/joining_time.stet fails if joining takes over 2.5 times as long as not joining, and test/skipping_time.stet if skipping takes over 8 times as long. test/large.stet prints the times of other shapes, and doesn't fail if they grow.
