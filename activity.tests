@@ -82,6 +82,22 @@ test "the latest change isn't left out in favor of one that it undid" {
     == "Cy reopened a. And 2 more updates."
 }
 
+test "of sentences that tie, those that end latest are kept, and told by when they start" {
+  var actions = sample_actions()
+  actions["lock"] = Action { verb: verb("locked"), is_order_sensitive: true }
+  options = Options { reader: "Di", skip_own_sentences: each(false, true), max_sentences: 2 }
+  summary = summarize(events_of("Ana lock A, Ben lock B, Cy lock C, Ana lock D"), actions, options)
+  expect summary.paragraph() == "Ana locked A and D. Cy locked C. And 1 more update."
+  expect summary.closing_count?.events == [1]
+}
+
+test "a repeat makes a sentence newer" {
+  options = Options { reader: "Di", skip_own_sentences: each(false, true), max_sentences: 1 }
+  summary = summarize(events_of("Ana edit A, Ben edit B, Ana edit A"), sample_actions(), options)
+  expect summary.paragraph() == "Ana edited A. And 1 more update."
+  expect summary.closing_count?.events == [1]
+}
+
 test "importance outranks the order of events, even where one undoes another" {
   var actions = sample_actions()
   actions["close"].importance = 1
