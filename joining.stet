@@ -4,7 +4,7 @@ part proofs/joining
 
 import ./activity { Action, Clause, ClauseLimit, Event, Sentence }
 import ./groups { is_ascending }
-import ./ranking { importance, is_sensitive }
+import ./ranking { importance, is_sensitive, last_event }
 import ./rules { have_same_ids }
 
 // Only singles of one kind can be joined. The ids are sorted, and `objects` is none unless the

@@ -58,9 +58,11 @@ pub spec fn goes_before(a: Sentence, b: Sentence, actions: Map<Text, Action>) ->
   outranks(a, b, actions) or (not outranks(b, a, actions) and age(a) >= age(b))
 }
 
-// A higher rank is kept, and so are the newest of sentences that tie.
+pub spec fn last_event(sentence: Sentence) -> Int { sentence.events.last() else 0 }
+
+// A higher rank is kept, and of sentences that tie, the one with the latest news.
 pub spec fn is_kept_over(a: Sentence, b: Sentence, actions: Map<Text, Action>) -> Bool {
-  outranks(a, b, actions) or (not outranks(b, a, actions) and age(a) <= age(b))
+  outranks(a, b, actions) or (not outranks(b, a, actions) and last_event(a) >= last_event(b))
 }
 
 pub spec fn is_worst_first(sentences: [Sentence], actions: Map<Text, Action>) -> Bool {

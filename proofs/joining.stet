@@ -53,8 +53,6 @@ pub spec fn is_unbroken(batch: [Sentence], events: [Event]) -> Bool {
 
 pub spec fn first_event(single: Sentence) -> Int { single.events.first() else 0 }
 
-pub spec fn last_event(single: Sentence) -> Int { single.events.last() else 0 }
-
 spec fn is_of_kind(single: Sentence, kind: Kind, actions: Map<Text, Action>) -> Bool {
   importance(single, actions) == kind.importance
     and have_same_ids(single.actors, kind.actors)

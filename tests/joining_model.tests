@@ -128,7 +128,7 @@ fn expected_sentences(singles: [Sentence], events: [Event], options: Options) ->
   }
 
   all = batches.map(batch => sentence_for(batch, events, options))
-  best = all.sorted_by(sentence => (rank(sentence, events), sentence.events[0]))
+  best = all.sorted_by(sentence => (rank(sentence, events), sentence.events.reversed()))
   kept = best.last_items(options.max_sentences)
   kept.sorted_by(sentence => (rank(sentence, events), -sentence.events[0])).reversed()
 }

@@ -123,14 +123,15 @@ fn rank(events: [Event], sentence: Sentence) -> (Int, Int) {
   )
 }
 
-// A limit only takes sentences away: those of the lowest rank, and among those the oldest.
+// A limit only takes sentences away: those of the lowest rank, and among those, the ones
+// whose news ends earliest.
 fn expect_best_are_kept(events: [Event], summary: Summary, options: Options) {
   all = summarize(events, sample_actions(), Options {
     ..options,
     max_sentences: events.size,
   }).sentences
 
-  best = all.sorted_by(sentence => (rank(events, sentence), sentence.events[0]))
+  best = all.sorted_by(sentence => (rank(events, sentence), sentence.events.reversed()))
   expect summary.sentences
     == all.filter(sentence => best.last_items(options.max_sentences).has(sentence))
 }

@@ -45,7 +45,7 @@ fn rank(sentence: Sentence, events: [Event]) -> (Int, Int, Int) {
   action = actions[sentence.action]
   different = Set.of(sentence.events.map(position => events[position])).size
   size = if action.is_order_sensitive { Int.max_value() } else { different }
-  (action.importance, size, sentence.events[0])
+  (action.importance, size, sentence.events[sentence.events.size - 1])
 }
 
 fn expect_matches_model(events: [Event], options: Options) {
