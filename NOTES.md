@@ -20,7 +20,7 @@ A clause tells one action, and a sentence is one clause or several with the same
 ## Other rules
 - Importance outranks time. If closing matters more than reopening, a later reopening is told after every closing, or only counted.
 - Between actions of equal importance, order-sensitive sentences come first, so an edit and then a deletion read "Ben deleted A. Ana edited A." The others follow by how many combinations of actor and object their clauses tell in all, which repeats don't add to.
-- Of sentences that still tie, the newest are kept, and they're told oldest first. A sentence is as old as its first event.
+- Of sentences that still tie, those whose last events are newest are kept. They're told oldest first by their first events.
 - Clauses may join if they have the same actors, by id and in any order, and equally important actions. An order-sensitive clause joins only other order-sensitive ones with the same objects, and only as rule 4 allows.
 - Clauses are taken in the order that they'd be told without joining, with room for all. Each goes into the first sentence so far that has room and that it may join, or else starts a new one.
 - Joining comes before choosing what fits. The limit on sentences counts joined ones, and each is told whole or counted whole.

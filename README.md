@@ -118,9 +118,9 @@ Joining clauses took at most about twice as long as not joining them, for 200,00
 - Joining neither loses nor invents a clause. If nothing goes in the closing count either way, you get the same clauses with it as without.
 - Each event is in exactly one clause of one sentence or in the closing count, and their positions are in rising order.
 - Between the first and last events of an order-sensitive clause or sentence, every event on its objects is one of its own.
-- Sentences are told by rank, with more important actions first. Within one importance, order-sensitive sentences come first, and then the others by how many combinations of actor and object they tell. Those that tie are told oldest first.
+- Sentences are told by rank, with more important actions first. Within one importance, order-sensitive sentences come first, and then the others by how many combinations of actor and object they tell. Those that tie are told oldest first, by their first events.
 - A summary has at most `max_sentences` sentences, and only has a closing count if some event is left over.
-- Without skipping, sentences are only left out when there's no more room. The lowest in rank go first, and of those that tie, the oldest.
+- Without skipping, sentences are only left out when there's no more room. The lowest in rank go first, and of those that tie, the ones whose last events are oldest.
 - No event in the closing count is more important than one that's told, apart from the reader's when you skip those.
 - With skipping, every sentence that's told without it is still told, unless the reader is its only actor. One whose only actor is the reader is told only if it follows another that's told on one of its objects, and both are order-sensitive and equally important.
 - With skipping, if the reader did nothing order-sensitive, other people's events are only counted once all of `max_sentences` are used.

@@ -110,7 +110,9 @@ pub spec fn skips_own(told: [Sentence], actions: Map<Text, Action>, skipped: Tex
   every sentence in told {
     if is_own(sentence, skipped) {
       any other in told {
-        other != sentence and age(other) >= age(sentence) and may_undo(other, sentence, actions)
+        other != sentence
+          and last_event(other) <= last_event(sentence)
+          and may_undo(other, sentence, actions)
       }
     }
   }
@@ -162,7 +164,8 @@ pub fn choose(
 
   claim tells_best(result.0, worst_first(old sentences, actions), limit, skipped)
 
-  // Of sentences that tie, the newest are kept, so "closed" doesn't crowd out a later "reopened".
+  // Of sentences that tie, those that end latest are kept, so "closed" doesn't crowd out a later
+  // "reopened".
   sentences = worst_first(sentences, actions)
   var kept = if skipped is some(reader) {
     skipping.split_off_told(edit sentences, actions, limit, reader)
@@ -184,7 +187,7 @@ pub fn worst_first(take sentences: List<Sentence>, actions: Map<Text, Action>) -
   sentences.sort_by(sentence => {
     // The sort only weighs the sentences that it was given, so each of them can be ranked.
     prove all.has(sentence)
-    (weight(sentence, actions), sentence.events[0])
+    (weight(sentence, actions), sentence.events[sentence.events.size - 1])
   })
 
   sentences

@@ -140,7 +140,8 @@ proof fn none_is_repeated(sentences: [Sentence]) {
   }
 }
 
-// If the newer sentence had the earlier event on some object, it would interrupt the older one.
+// If the newer sentence had the earlier event on some object, it would interrupt the older one, or
+// be interrupted by it. So it doesn't matter whether their first or last events are compared.
 proof fn older_happened_before(
   older: Sentence,
   newer: Sentence,
@@ -151,6 +152,7 @@ proof fn older_happened_before(
   require ranking.outranks(older, newer, actions)
     or ranking.outranks(newer, older, actions)
     or ranking.age(older) >= ranking.age(newer)
+    or ranking.last_event(older) <= ranking.last_event(newer)
 
   claim rules.happened_before(older.events, newer.events, events, actions)
 }

@@ -78,10 +78,12 @@ test "a joined sentence ranks by all its clauses, and counts once against the li
   expect summary.closing_count == ClosingCount { text: "And 2 more updates.", events: [0, 1] }
 }
 
-test "a joined sentence is as old as its first event, and is counted whole" {
+test "a joined sentence is told by its first event, kept by its last, and counted whole" {
   history = "Ana create A, Ben edit B, Ben edit C, Ana like A"
   expect told(history) == "Ana created and liked A. Ben edited B and C."
   expect told(history, Options { ..usual, max_sentences: 1 })
+    == "Ana created and liked A. And 2 more updates."
+  expect told("{history}, Ben edit B", Options { ..usual, max_sentences: 1 })
     == "Ben edited B and C. And 2 more updates."
 }
 
