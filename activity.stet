@@ -150,6 +150,7 @@ pub fn summarize(
     every sentence in result.sentences {
       rules.clauses_of(sentence).size <= options.max_clauses
         and rules.keeps_time_order_within(sentence, events, actions)
+        and rules.varies_its_actions(sentence, actions)
     }
   }
 

@@ -47,7 +47,23 @@ pub spec fn is_uninterrupted(objects: [Text], own: [Size], events: [Event]) -> B
   }
 }
 
-// The three rules above, of which the last only applies to an order-sensitive action.
+// No two of these events are one person's on an object, with somebody else's on it between them.
+pub spec fn takes_nothing_back(own: [Size], events: [Event]) -> Bool {
+  every earlier in own {
+    every later in own {
+      every position, event in events {
+        if earlier < position < later < events.size
+            and events[earlier].object == event.object
+            and events[later].object == event.object
+            and events[earlier].actor == events[later].actor {
+          event.actor == events[later].actor
+        }
+      }
+    }
+  }
+}
+
+// The four rules above, of which the last two only apply to an order-sensitive action.
 pub spec fn is_faithful_clause(
   actors: [Text],
   clause: Clause,
@@ -57,7 +73,9 @@ pub spec fn is_faithful_clause(
   action = actions.get(clause.action) else return false
   is_true(actors, clause, events)
     and describes_its_events(actors, clause, events)
-    and (not action.is_order_sensitive or is_uninterrupted(clause.objects, clause.events, events))
+    and (not action.is_order_sensitive
+      or (is_uninterrupted(clause.objects, clause.events, events)
+        and takes_nothing_back(clause.events, events)))
 }
 
 // The sentence has its first clause's action and objects, and all its clauses' events.
@@ -106,6 +124,14 @@ pub spec fn is_oldest_first(sentence: Sentence) -> Bool {
     and every j in 0..clauses.size {
       every i in 0..j { clauses[i].events[0] <= clauses[j].events[0] }
     }
+}
+
+// An order-sensitive sentence never gives one action twice in a row, as in "claimed and claimed".
+pub spec fn varies_its_actions(sentence: Sentence, actions: Map<Text, Action>) -> Bool {
+  clauses = clauses_of(sentence)
+  action = actions.get(sentence.action) else return false
+  not action.is_order_sensitive
+    or every i in 1..clauses.size { clauses[i - 1].action != clauses[i].action }
 }
 
 // How many times the sentences tell this clause.

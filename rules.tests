@@ -50,6 +50,13 @@ test "only an order-sensitive sentence minds an event in between" {
   claim not accepts("Ana close a, Cy like a, Ana close a", [sentence("Ana close a", [0, 2])], [1])
 }
 
+test "only an order-sensitive sentence minds a repeat that takes something back" {
+  closed = sentence("Ana+Ben close a", [0, 1, 2])
+  claim accepts("Ana edit a, Ben edit a, Ana edit a", [sentence("Ana+Ben edit a", [0, 1, 2])], [])
+  claim accepts("Ana close a, Ana close a, Ben close a", [closed], [])
+  claim not accepts("Ana close a, Ben close a, Ana close a", [closed], [])
+}
+
 test "a more important event can't be left to the closing count" {
   events = events_of("Ana edit a, Ben mention Cy")
   actions = sample_actions()
@@ -131,4 +138,12 @@ test "a change can't be told after one that undid it, within a sentence" {
   reopened = sentence("Ana reopen a", [1])
   claim keeps_time_order_within(joined([closed, reopened], [0, 1]), events, sample_actions())
   claim not keeps_time_order_within(joined([reopened, closed], [0, 1]), events, sample_actions())
+}
+
+test "a sentence can give a change twice, but not twice in a row" {
+  closed = sentence("Ana close a", [0])
+  reopened = sentence("Ana reopen a", [1])
+  again = sentence("Ana close a", [2])
+  claim varies_its_actions(joined([closed, reopened, again], [0, 1, 2]), sample_actions())
+  claim not varies_its_actions(joined([closed, again], [0, 2]), sample_actions())
 }

@@ -61,6 +61,7 @@ spec fn is_sound(
 ) -> Bool {
   rules.is_faithful(sentence, events, actions)
     and rules.is_oldest_first(sentence)
+    and rules.varies_its_actions(sentence, actions)
     and rules.clauses_of(sentence).size <= options.max_clauses
     and english.is_worded(sentence, actions, options)
     and ranking.can_rank(sentence, actions)

@@ -30,6 +30,8 @@ fn may_join(single: Sentence, batch: [Sentence], events: [Event]) -> Bool {
     }
   }
 
+  in_order = (batch + [single]).sorted_by(each => each.events[0])
+  if in_order.chunks_by(each => each.action).size < in_order.size { return false }
   if not action.is_order_sensitive { return true }
   own = (batch.flat_map(other => other.events) + single.events).sorted()
   for position in own[0]..own[own.size - 1] {
@@ -139,7 +141,8 @@ fn expect_no_harm(sentences: [Sentence], singles: [Sentence], events: [Event]) {
   expect clauses.sorted_by(clause => clause.events[0])
     == singles.flat_map(single => single.clauses()).sorted_by(clause => clause.events[0])
   for sentence in sentences {
-    for clause in sentence.clauses() {
+    for index, clause in sentence.clauses() {
+      expect index == 0 or sentence.clauses()[index - 1].action != clause.action
       for actor in sentence.actors {
         expect clause.objects.all(object => events.has(Event {
           actor,

@@ -38,6 +38,11 @@ fn can_be_one_sentence(events: [Event], positions: [Size]) -> Bool {
     is_between = positions.any(p => p < position) and positions.any(p => p > position)
     is_on_same_object = own.any(each => each.object == event.object)
     if is_between and is_on_same_object and not positions.has(position) { return false }
+    rivals =
+      positions.filter(p => events[p].object == event.object and events[p].actor != event.actor)
+    if rivals.any(a => rivals.any(b => a < position < b and events[a] == events[b])) {
+      return false
+    }
   }
 
   true
@@ -253,6 +258,22 @@ test "the rules hold when one person closes many things, some of them repeatedly
     })
 
     expect_rules_hold(events, events.size)
+  }
+}
+
+test "on one object, a new clause starts just where somebody takes it back" {
+  for history in 0..3.pow(6) {
+    events = List.filled_by(6, at => event_for(Who.all[history / 3.pow(at) % 3], :close, :plan))
+    var clauses = List<List<Size>>()
+    for position in 0..events.size {
+      if edit clauses.last() is some(clause) and can_be_one_sentence(events, clause + [position]) {
+        clause.push(position)
+      } else {
+        clauses.push([position])
+      }
+    }
+
+    expect summarize(events, sample_actions()).sentences.map(sentence => sentence.events) == clauses
   }
 }
 
