@@ -16,12 +16,14 @@ A clause tells one action, and a sentence is one clause or several with the same
 8. The text says what the sentence holds: every verb is given, each actor is named or counted once, and so is each object in the part that tells it.
 9. Joining neither loses nor invents anything: with room for every sentence, I get exactly the clauses that I'd get without it, each once.
 10. Whatever I'm told about other people without skipping my own sentences, I'm still told with it.
+11. No order-sensitive clause holds two of one person's events on an object with another person's event on it between them.
 
 ## Other rules
 - Importance outranks time. If closing matters more than reopening, a later reopening is told after every closing, or only counted.
 - Between actions of equal importance, order-sensitive sentences come first, so an edit and then a deletion read "Ben deleted A. Ana edited A." The others follow by how many combinations of actor and object their clauses tell in all, which repeats don't add to.
 - Of sentences that still tie, those whose last events are newest are kept. They're told oldest first by their first events.
-- Clauses may join if they have the same actors, by id and in any order, and equally important actions. An order-sensitive clause joins only other order-sensitive ones with the same objects, and only as rule 4 allows.
+- Where rule 11 splits a clause, the repeat starts the new one: "Ana and Ben claimed A. Ana claimed A."
+- Clauses may join if they have the same actors, by id and in any order, and equally important actions. An order-sensitive clause joins only other order-sensitive ones with the same objects, and only as rule 4 allows. A sentence never gives one action twice in a row.
 - Clauses are taken in the order that they'd be told without joining, with room for all. Each goes into the first sentence so far that has room and that it may join, or else starts a new one.
 - Joining comes before choosing what fits. The limit on sentences counts joined ones, and each is told whole or counted whole.
 - A sentence gives its actors once, in the order that they first appear in its events, and then its clauses, oldest first by first event.

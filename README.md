@@ -50,7 +50,7 @@ for clause in summary.sentences[0].clauses() {
 }
 ```
 
-Clauses join if they have the same actors and equally important actions. Order-sensitive ones only join each other, on the same objects, and only if nothing else happened to those objects in between. A joined sentence counts once against `max_sentences`, and is told whole or counted whole. NOTES.md has the exact rules.
+Clauses join if they have the same actors and equally important actions. Order-sensitive ones only join each other, on the same objects, and only if nothing else happened to those objects in between, and never as in "claimed and claimed". A joined sentence counts once against `max_sentences`, and is told whole or counted whole. NOTES.md has the exact rules.
 
 ## Skipping what the reader did
 People know what they did themselves. Set `skip_own_sentences` to give that room to other people's news:
@@ -79,7 +79,7 @@ An `Event` holds three ids. Actors and objects share their ids, so that "Ana men
 | `ending` | `""` | What follows the objects, as in "marked the plan **as done**" |
 | `other_objects` | `"others"` | The end of a long list, as in "the plan and 4 **other documents**" |
 | `importance` | `0` | Greater comes first |
-| `is_order_sensitive` | `false` | Never merge this action across another event on one of its objects |
+| `is_order_sensitive` | `false` | Never merge this action across another event on one of its objects, nor somebody's repeat of it across somebody else's |
 
 Give order-sensitive actions that undo each other, such as locking and unlocking, the same importance. They're then told in the order that they happened, and the latest is the last to be left out. Otherwise importance wins, and a summary can end with "Ana unlocked the plan" though Ben has locked it since.
 
@@ -118,6 +118,7 @@ Joining clauses took at most about twice as long as not joining them, for 200,00
 - Joining neither loses nor invents a clause. If nothing goes in the closing count either way, you get the same clauses with it as without.
 - Each event is in exactly one clause of one sentence or in the closing count, and their positions are in rising order.
 - Between the first and last events of an order-sensitive clause or sentence, every event on its objects is one of its own.
+- No order-sensitive clause has two of one person's events on an object with somebody else's on it between them, and no order-sensitive sentence gives one action twice in a row.
 - Sentences are told by rank, with more important actions first. Within one importance, order-sensitive sentences come first, and then the others by how many combinations of actor and object they tell. Those that tie are told oldest first, by their first events.
 - A summary has at most `max_sentences` sentences, and only has a closing count if some event is left over.
 - Without skipping, sentences are only left out when there's no more room. The lowest in rank go first, and of those that tie, the ones whose last events are oldest.
@@ -130,7 +131,7 @@ Joining clauses took at most about twice as long as not joining them, for 200,00
 
 **Where the proofs stop:**
 - The rules are as written in rules.stet, ranking.stet and english.stet. A mistake in one of those would be proved too, so the tests judge summaries separately.
-- A clause doesn't say who acted last, even for an order-sensitive action. If Ana claims a ticket, then Ben, and then Ana again, it reads "Ana and Ben claimed the ticket."
+- A clause doesn't say who acted last, even for an order-sensitive action. If Ben claims a ticket and then the reader does, it reads "You and Ben claimed the ticket."
 - Your names and wording go into the text as they are. Someone whose name is "You" or "Ana and Ben" reads that way, so vet the names that people choose.
 - The events are taken to be oldest first, and Stet's own sorts and collections to do what they claim.
 

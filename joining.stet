@@ -69,7 +69,8 @@ fn kind_of(single: Sentence, actions: Map<Text, Action>) -> Kind {
   }
 }
 
-// Says whether `later` starts after `earlier` ends, with nothing happening to its objects between.
+// Says whether `later` has another action than `earlier`, and starts after it ends, with nothing
+// happening to its objects between.
 fn follows(
   later: Sentence,
   earlier: Sentence,
@@ -78,8 +79,11 @@ fn follows(
 ) -> Bool {
   proved require are_previous(previous, events) and earlier.events.size > 0
   proved require is_whole(later, events)
-  claim if result { is_next(later, last_event(earlier), events) }
+  claim if result {
+    later.action != earlier.action and is_next(later, last_event(earlier), events)
+  }
 
+  if later.action == earlier.action { return false }
   end = earlier.events[earlier.events.size - 1]
   start = later.events[0]
   if start <= end or later.events.any(position => end < previous[position] < start) { return false }

@@ -1,13 +1,15 @@
 // Groups the events of order-sensitive actions.
 //
-// A run is an object's consecutive events with one action. Runs with the same action and actors are
-// merged, so long as nothing else happens to any of their objects from the first event to the last.
+// A run is an object's consecutive events with one action, up to where somebody repeats it after
+// somebody else. Runs with the same action and actors are merged, so long as nothing else happens
+// to any of their objects from the first event to the last.
 
 part proofs/runs
 
 import ./activity { Action, Event }
 import ./groups { has_event, is_ascending, is_complete, is_sensitive_at, is_unbroken, times_in }
 import ./max_tree { MaxTree }
+import ./rules { takes_nothing_back }
 
 // The positions from first to last, including both.
 type Span { first: Int, last: Int }
@@ -19,13 +21,19 @@ type Run { positions: List<Size>, span: Span, quiet: Span }
 // Only runs with the same action and the same actors can be merged.
 type Kind = (Text, List<Text>)
 
+// One clause can tell these events, though their action is order-sensitive.
+pub spec fn is_group(group: [Size], events: [Event]) -> Bool {
+  is_complete(group, events)
+    and is_unbroken(group, events)
+    and takes_nothing_back(group, events)
+    and is_ascending(group)
+}
+
 // Splits the events of order-sensitive actions into groups, each of which is a rising list of
 // positions. The other events are left out, but can still come between these.
 pub fn find_groups(events: [Event], actions: Map<Text, Action>) -> List<List<Size>> {
   require events.all(event => actions.has(event.action))
-  claim every group in result {
-    is_complete(group, events) and is_unbroken(group, events) and is_ascending(group)
-  }
+  claim every group in result { is_group(group, events) }
 
   claim every position: Size {
     times_in(result, position) == Int(is_sensitive_at(position, events, actions))
@@ -86,9 +94,7 @@ fn groups_for(
   kind: ProofOnly<Kind>,
 ) -> List<List<Size>> {
   proved require are_of_kind(runs, events, kind)
-  claim every group in result {
-    is_complete(group, events) and is_unbroken(group, events) and is_ascending(group)
-  }
+  claim every group in result { is_group(group, events) }
 
   claim every position: Size { times_in(result, position) == times_in_runs(runs, position) }
 
@@ -103,6 +109,9 @@ fn runs_in(events: [Event]) -> List<Run> {
   }
 
   var runs = List<Run>(), latest_run = Map<Text, Size>()
+
+  // Each is a run's index, and an actor in it whom somebody else has followed.
+  var overtaken = Set<(Size, Text)>()
   for position, event in events {
     invariant every run in runs { is_single(run, events, position) }
     invariant every object, index in latest_run {
@@ -120,11 +129,14 @@ fn runs_in(events: [Event]) -> List<Run> {
     }
 
     invariant every other: Size { times_in_runs(runs, other) == Int(other < position) }
+    invariant every index, run in runs { has_overtaken(overtaken, index, run, events) }
 
     var quiet = Span { first: 0, last: events.size - 1 }
     if latest_run.get(event.object) is some(index) {
       edit run = runs[index]
-      if events[run.span.first].action == event.action {
+      last = events[run.span.last]
+      if last.action == event.action and not overtaken.has((index, event.actor)) {
+        if last.actor != event.actor { overtaken.add((index, last.actor)) }
         run.positions.push(position)
         run.span.last = position
         continue

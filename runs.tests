@@ -3,7 +3,12 @@ import ./helpers { events_of, sample_actions }
 fn groups(text: Str) -> List<List<Size>> { find_groups(events_of(text), sample_actions()).sorted() }
 
 test "consecutive events on an object are merged, whoever did them" {
-  expect groups("Ana close a, Ben close a, Ana close a") == [[0, 1, 2]]
+  expect groups("Ana close a, Ben close a, Cy close a") == [[0, 1, 2]]
+}
+
+test "a repeat after somebody else starts a new run, which can merge with other objects'" {
+  expect groups("Ana close a, Ben close a, Ana close a") == [[0, 1], [2]]
+  expect groups("Ana close a, Ben close a, Ana close a, Ana close b") == [[0, 1], [2, 3]]
 }
 
 test "an action isn't merged across its opposite" {

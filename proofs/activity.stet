@@ -13,7 +13,9 @@ spec fn can_tell(events: [Event], actions: Map<Text, Action>, options: Options) 
 spec fn can_be_told(group: [Size], events: [Event], actions: Map<Text, Action>) -> Bool {
   is_complete(group, events)
     and is_ascending(group)
-    and if is_sensitive_at(group[0], events, actions) { is_unbroken(group, events) }
+    and if is_sensitive_at(group[0], events, actions) {
+      is_unbroken(group, events) and rules.takes_nothing_back(group, events)
+    }
 }
 
 // How many times the sentences have this position.

@@ -300,6 +300,19 @@ proof fn order_of_actors_is_ignored(
   claim rules.is_faithful_clause(b, clause, events, actions)
 }
 
+// An order-sensitive batch is already oldest first, so sorting leaves its neighbors as they are.
+proof fn joined_is_varied(clauses: [Clause], batch: [Sentence]) {
+  require are_sorted_clauses_of(clauses, batch) and joining.is_varied(batch)
+
+  claim every i in 1..clauses.size { clauses[i - 1].action != clauses[i].action }
+
+  permutation_sorted(
+    batch.map(single => clause_of(single)),
+    clauses,
+    (a, b) => (a.events.first() else 0) < (b.events.first() else 0),
+  )
+}
+
 proof fn joined_is_sound(
   sentence: Sentence,
   batch: [Sentence],
@@ -317,6 +330,8 @@ proof fn joined_is_sound(
   joined_holds_together(sentence, batch, events, actions)
   joined_has_actors_of(sentence, batch, events)
   clauses_match_singles(sentence.joined, batch)
+  joined_has_events_of(sentence, batch)
+  if ranking.is_sensitive(sentence, actions) { joined_is_varied(sentence.joined, batch) }
   prove rules.clauses_of(sentence) == sentence.joined
   prove every single in batch {
     rules.is_faithful_clause(sentence.actors, clause_of(single), events, actions)

@@ -25,7 +25,15 @@ pub spec fn is_batch(batch: [Sentence], events: [Event], actions: Map<Text, Acti
     and (every single in batch {
       can_join(single, events, actions) and are_alike(single, batch[0], actions)
     })
-    and (not is_sensitive(batch[0], actions) or is_unbroken(batch, events))
+    and (not is_sensitive(batch[0], actions) or (is_unbroken(batch, events) and is_varied(batch)))
+}
+
+// The singles are oldest first, and no two neighbors have the same action.
+pub spec fn is_varied(batch: [Sentence]) -> Bool {
+  every j in 1..batch.size {
+    batch[j - 1].action != batch[j].action
+      and every i in 0..j { first_event(batch[i]) < first_event(batch[j]) }
+  }
 }
 
 pub spec fn are_alike(a: Sentence, b: Sentence, actions: Map<Text, Action>) -> Bool {
@@ -135,7 +143,8 @@ proof fn batch_grows(
   require is_batch(batch, events, actions) and can_join(single, events, actions)
   require are_alike(single, batch[0], actions)
   require if is_sensitive(single, actions) {
-    is_next(single, last_event(batch[batch.size - 1]), events)
+    single.action != batch[batch.size - 1].action
+      and is_next(single, last_event(batch[batch.size - 1]), events)
   }
 
   claim is_batch(batch + [single], events, actions)

@@ -25,19 +25,40 @@ spec fn has_right_spans(run: Run, events: [Event], end: Int) -> Bool {
 
 // A run that hasn't been merged has one action and one object.
 spec fn is_single(run: Run, events: [Event], end: Int) -> Bool {
-  has_right_spans(run, events, end) and every own in run.positions {
-    events[own].action == events[run.span.first].action
-      and events[own].object == events[run.span.first].object
+  has_right_spans(run, events, end)
+    and run.positions.has(run.span.last)
+    and takes_nothing_back(run.positions, events)
+    and every own in run.positions {
+      events[own].action == events[run.span.first].action
+        and events[own].object == events[run.span.first].object
+    }
+}
+
+// The set has each of the run's actors whom somebody else followed in it.
+spec fn has_overtaken(
+  overtaken: Set<(Size, Text)>,
+  index: Size,
+  run: Run,
+  events: [Event],
+) -> Bool {
+  every earlier in run.positions {
+    every later in run.positions {
+      if earlier < later < events.size and events[earlier].actor != events[later].actor {
+        overtaken.has((index, events[earlier].actor))
+      }
+    }
   }
 }
 
 // The run has this action and just these actors, and each of them did it to each of its objects.
 spec fn is_of_kind(run: Run, events: [Event], kind: Kind) -> Bool {
-  has_right_spans(run, events, events.size) and every own in run.positions {
-    events[own].action == kind.0
-      and kind.1.has(events[own].actor)
-      and every actor in kind.1 { has_event(run.positions, events, actor, events[own].object) }
-  }
+  has_right_spans(run, events, events.size)
+    and takes_nothing_back(run.positions, events)
+    and every own in run.positions {
+      events[own].action == kind.0
+        and kind.1.has(events[own].actor)
+        and every actor in kind.1 { has_event(run.positions, events, actor, events[own].object) }
+    }
 }
 
 spec fn are_of_kind(runs: [Run], events: [Event], kind: Kind) -> Bool {
