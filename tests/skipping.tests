@@ -114,3 +114,30 @@ test "a change and the reader's later one are told together or not at all, withi
   // Cy's edit is less important than Ben's closing, so it can't have the room.
   expect told(history, room_for(1)) == "3 updates."
 }
+
+test "a change that doesn't fit with the reader's leaves its room to other news" {
+  importance = each(0, 1)
+  var all = actions()
+  all["approve"] = Action { verb: verb("approved"), is_order_sensitive: true, importance }
+  all["merge"] = Action { verb: verb("merged"), is_order_sensitive: true, importance }
+  approvals = List.filled_by(5, n => "Ben approve P{n + 1}").join(", ")
+  merges = List.filled_by(5, n => "Di comment P{n + 1}, Di merge P{n + 1}").join(", ")
+  events = events_of("{approvals}, {merges}, Cy edit Z, Ana comment Y")
+
+  summary = activity.summarize(events, all, usual)
+  expect summary.paragraph() == "Cy edited Z. Ana commented on Y. And 15 more updates."
+  expect summary.closing_count?.events == List.filled_by(15, position => position)
+  expect activity.summarize(events, all, room_for(6)).paragraph()
+    == "Ben approved P1, P2 and 3 others. You merged P1. You merged P2. You merged P3. "
+      + "You merged P4. You merged P5. And 7 more updates."
+}
+
+test "a change that needs one that didn't fit is passed over too" {
+  var all = actions()
+  for id in ["close", "reopen"] { all[id].importance = 0 }
+  events = events_of("Eli lock C, Ana reopen B, Ben close A, Ben close B, Di reopen A")
+  expect activity.summarize(events, all, room_for(1)).paragraph()
+    == "Eli locked C. And 4 more updates."
+  expect activity.summarize(events, all, room_for(2)).paragraph()
+    == "Ben closed A and B. You reopened A. And 2 more updates."
+}
