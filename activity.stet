@@ -177,6 +177,17 @@ pub fn summarize(
     )
   }
 
+  // Other people's news is never just counted while there's room for it, whatever the reader did.
+  claim if succeeds and skipped is not none {
+    ranking.wastes_no_room(
+      result.sentences,
+      find_sentences(events, actions, options),
+      actions,
+      options.max_sentences,
+      skipped,
+    )
+  }
+
   for event in events {
     if not actions.has(event.action) { fail :unknown_action(event.action) }
     if not options.can_name(event.actor) { fail :unknown_name(event.actor) }

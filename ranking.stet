@@ -80,6 +80,52 @@ pub spec fn may_undo(a: Sentence, b: Sentence, actions: Map<Text, Action>) -> Bo
     and any object in a.objects { b.objects.has(object) }
 }
 
+// With each sentence, the choice has every later one of `all` that may undo it.
+pub spec fn has_all_it_needs(
+  choice: [Sentence],
+  all: [Sentence],
+  actions: Map<Text, Action>,
+) -> Bool {
+  every earlier in choice {
+    every later in all {
+      if may_undo(earlier, later, actions) and last_event(earlier) <= last_event(later) {
+        choice.has(later)
+      }
+    }
+  }
+}
+
+// However you choose sentences that include the wanted ones and all that they need, it takes more
+// than the limit.
+pub spec fn cannot_fit(
+  wanted: [Sentence],
+  all: [Sentence],
+  actions: Map<Text, Action>,
+  limit: Size,
+) -> Bool {
+  every choice: List<Sentence> {
+    if (every sentence in wanted { choice.has(sentence) })
+        and has_all_it_needs(choice, all, actions) {
+      choice.size > limit
+    }
+  }
+}
+
+// Somebody else's sentence is only left out if it can't be added to those that are told.
+pub spec fn wastes_no_room(
+  told: [Sentence],
+  all: [Sentence],
+  actions: Map<Text, Action>,
+  limit: Size,
+  skipped: Text?,
+) -> Bool {
+  every sentence in all {
+    told.has(sentence)
+      or is_own(sentence, skipped)
+      or cannot_fit(told + [sentence], all, actions, limit)
+  }
+}
+
 // Nothing better is left out, apart from the skipped actor's sentences that undo nothing that's
 // told.
 pub spec fn are_best(

@@ -55,8 +55,7 @@ fn expect_matches_model(events: [Event], options: Options) {
   var told = List<Sentence>()
   for sentence in news {
     more = with_needed(told + [sentence], all, events)
-    if more.size > options.max_sentences { break }
-    told = more
+    if more.size <= options.max_sentences { told = more }
   }
 
   summary = summarize(events, actions, options)
@@ -68,6 +67,11 @@ fn expect_matches_model(events: [Event], options: Options) {
   best = news.first_items(options.max_sentences)
   if with_needed(best, all, events).size == best.size {
     expect summary.sentences == all.filter(each => best.has(each))
+  }
+
+  // No news is counted that would fit in the unused room.
+  for sentence in news.filter(each => not summary.sentences.has(each)) {
+    expect with_needed(summary.sentences + [sentence], all, events).size > options.max_sentences
   }
 
   // Skipping never costs the reader any news.
