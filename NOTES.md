@@ -1,22 +1,23 @@
 # Notes
 
 ## Open questions
-- **Should my own change be skipped when it follows one that I'm told of?** If Ben closes A and I reopen it, skipping would give "Ben closed A. And 1 more update.", though A is open. That breaks rule 7, which the ticket on skipping doesn't name, and leaving Ben out would break rule 10. So we keep both rules, and say "Ben closed A. You reopened A." Such a sentence counts against the limit, so that a summary is never longer than was asked for.
+None.
 
 ## Rules that must always hold
-A clause tells one action, and a sentence is one clause or several with the same actors. A sentence is my own if I, the reader, am its only actor.
+A clause tells one action, and a sentence is one clause or several with the same actors. A sentence is my own if I, the reader, am its only actor. A sentence needs every later sentence that rule 7 requires with it.
 
 1. A sentence never puts a verb with an object unless each of its actors did that action to that object, even where two lists read alike.
 2. Nothing is lost or told twice: each event is in exactly one clause of one sentence, or in the closing count.
 3. The events that come with a sentence or a clause are ones that it describes.
 4. An order-sensitive action is never merged or joined across something else that happened to the same object. The reading is strict: from the first event of such a clause or sentence to its last, every event on any of its objects is its own, whatever the action. So "Ana closed A. Ben reopened B. Ana closed B." stays three sentences.
-5. Something more important is never told after something less important, or left out in its favor. The one exception is a sentence of my own that I asked to skip.
+5. Something more important is never told after something less important, or left out in its favor. There are two exceptions, both with skipping: a sentence of my own, and news that can't fit in the room left, together with the sentences that it needs.
 6. I am called "you", and nobody else is.
 7. Of equally important order-sensitive events on one object, an earlier one is never told after a later one, or in its place. That holds within a sentence as well as between sentences.
 8. The text says what the sentence holds: every verb is given, each actor is named or counted once, and so is each object in the part that tells it.
 9. Joining neither loses nor invents anything: with room for every sentence, I get exactly the clauses that I'd get without it, each once.
 10. Whatever I'm told about other people without skipping my own sentences, I'm still told with it.
 11. No order-sensitive clause holds two of one person's events on an object with another person's event on it between them.
+12. Somebody else's sentence is never only counted if it, and the sentences that it needs, would fit in the unused room.
 
 ## Other rules
 - Importance outranks time. If closing matters more than reopening, a later reopening is told after every closing, or only counted.
@@ -28,8 +29,8 @@ A clause tells one action, and a sentence is one clause or several with the same
 - Joining comes before choosing what fits. The limit on sentences counts joined ones, and each is told whole or counted whole.
 - A sentence gives its actors once, in the order that they first appear in its events, and then its clauses, oldest first by first event.
 - Neighboring clauses make one part if they have the same objects, by id and in any order, and none has an ending. A part lists its verbs, which are never cut short, and then its objects as its first clause words them. Parts read "X, and Y" or "X, Y, and Z".
-- Skipping comes after joining. A sentence of my own is still told just where rule 7 needs it: it's order-sensitive, and a sentence that's told has an earlier, equally important order-sensitive event on one of its objects.
-- With skipping, other people's sentences are taken best first, each with those of my own that it needs, until one doesn't fit with them. Nothing that ranks lower takes its place, even if that leaves some room unused.
+- Skipping comes after joining. A sentence of my own is still told just where rule 7 needs it: it's order-sensitive, and a sentence that's told has an earlier, equally important order-sensitive event on one of its objects. It then counts against the limit.
+- With skipping, other people's sentences are taken best first. Each is told if it fits in the room left, together with all that it needs. Otherwise it's counted, and the next is tried.
 - When no sentence is told, the closing count reads "20 updates." and not "And 20 more updates."
 - The reader comes first in a list, takes the plural verb, and is "yourself" as an object only when they are the sole actor.
 - Names are shown exactly as given, even at the start of a sentence, and even if one is "You" or ends in a period. Rule 6 is about the words that the package chooses.

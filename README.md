@@ -68,7 +68,7 @@ Console.print(summary.paragraph())  // Cy likes the plan. And 2 more updates.
 
 A sentence whose only actor is the reader goes in the closing count, however important it is, and doesn't count against `max_sentences`. "You and Ana edited the plan" and "Ana mentioned you" are still told. If nothing is left to tell, the summary reads "2 updates."
 
-There's one exception, so that a summary doesn't end on a change that the reader has undone. Their order-sensitive sentence is still told if it follows an equally important order-sensitive one that's told on the same object, as in "Ben locked the plan. You unlocked the plan." Both count against `max_sentences`. If the earlier one doesn't fit together with the reader's, it goes in the closing count, along with all that ranks lower.
+There's one exception, so that a summary doesn't end on a change that the reader has undone. Their order-sensitive sentence is still told if it follows an equally important order-sensitive one that's told on the same object, as in "Ben locked the plan. You unlocked the plan." Both count against `max_sentences`. If the earlier one doesn't fit together with the reader's, it goes in the closing count, along with any change that it may have undone. The room goes to the next best news that fits, even if that's less important.
 
 ## What goes in
 An `Event` holds three ids. Actors and objects share their ids, so that "Ana mentioned you" works. If users and documents are numbered separately, write ids such as `user:7` and `doc:7`.
@@ -122,8 +122,9 @@ Joining clauses took at most about twice as long as not joining them, for 200,00
 - Sentences are told by rank, with more important actions first. Within one importance, order-sensitive sentences come first, and then the others by how many combinations of actor and object they tell. Those that tie are told oldest first, by their first events.
 - A summary has at most `max_sentences` sentences, and only has a closing count if some event is left over.
 - Without skipping, sentences are only left out when there's no more room. The lowest in rank go first, and of those that tie, the ones whose last events are oldest.
-- No event in the closing count is more important than one that's told, apart from the reader's when you skip those.
+- No event in the closing count is more important than one that's told, apart from the reader's when you skip those, and order-sensitive ones that didn't fit with the reader's.
 - With skipping, every sentence that's told without it is still told, unless the reader is its only actor. One whose only actor is the reader is told only if it follows another that's told on one of its objects, and both are order-sensitive and equally important.
+- With skipping, whatever the reader did, somebody else's sentence is never only counted if it would fit in the unused room, together with the later changes that it needs. Nor does worse news take its place: it's only counted if it can't fit even with just the better news that's told, and what that needs.
 - With skipping, if the reader did nothing order-sensitive, other people's events are only counted once all of `max_sentences` are used.
 - Order-sensitive events of equal importance on one object are told in the order that they happened, unless they're in the same clause. Any that go in the closing count are older than all that are told. That holds with skipping too.
 - A sentence's text is exactly what english.stet says for its `actors` and clauses: the names, each verb's form, the endings and the punctuation. Verbs only share a list of objects if they have the same ids. A list that's cut short accounts for each id once, by name or in its count. The reader is always "you" or "yourself", and is never one of the "7 others". Nobody else is given those words.
@@ -138,8 +139,6 @@ Joining clauses took at most about twice as long as not joining them, for 200,00
 **Only tested**, by examples, generated histories and exhaustive small ones:
 - That events are grouped at all. A sentence for each event would satisfy the proofs. The tests check that no two clauses could have been one. That a larger group goes before a smaller one is only tried on a few examples, and doesn't always hold.
 - That clauses are joined at all, and which sentence each goes into. The tests compare that with a slow model.
-- Which of several equally important sentences get the room that skipping frees.
-- How much of that room is used if the reader did something order-sensitive. It can be none: a summary may read "7 updates." though somebody else's news would fit.
 - That joining doesn't change which clauses are skipped when there's room for all.
 - That `actors` and `objects` are in the order that they first appear, and the wording of a failure.
 

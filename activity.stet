@@ -188,6 +188,17 @@ pub fn summarize(
     )
   }
 
+  // Less important news only gets room that more important news can't fit in.
+  claim if succeeds and skipped is not none {
+    ranking.gives_room_by_rank(
+      result.sentences,
+      find_sentences(events, actions, options),
+      actions,
+      options.max_sentences,
+      skipped,
+    )
+  }
+
   for event in events {
     if not actions.has(event.action) { fail :unknown_action(event.action) }
     if not options.can_name(event.actor) { fail :unknown_name(event.actor) }
@@ -203,6 +214,7 @@ pub fn summarize(
   closing_count = closing_count_for(left_out, told.size > 0, options)
   summary = Summary { sentences: told, closing_count }
   proof nothing_is_lost(all, left_out, summary, events.size)
+  proof own_changes_are_events(all, events, actions, skipped)
   proof ranking_is_fair(all, left_out, summary, events, actions, skipped)
   proof spare_room_is_fair(all, left_out, summary, events, actions, skipped)
   proof clauses_keep_time_order(all, events, actions, options)

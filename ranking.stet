@@ -1,5 +1,7 @@
 // Chooses which sentences are told, and in what order.
 
+part proofs/ranking
+
 import ./activity { Action, Sentence }
 import ./rules { clauses_of, is_own }
 import ./skipping
@@ -126,18 +128,55 @@ pub spec fn wastes_no_room(
   }
 }
 
-// Nothing better is left out, apart from the skipped actor's sentences that undo nothing that's
-// told.
+pub spec fn better_news(
+  sentence: Sentence,
+  told: [Sentence],
+  actions: Map<Text, Action>,
+  skipped: Text?,
+) -> [Sentence] {
+  told.filter(kept => not is_own(kept, skipped) and is_kept_over(kept, sentence, actions))
+}
+
+// Worse news never costs a sentence its place: it's only left out if there's no way to fit it with
+// just the better news that's told.
+pub spec fn gives_room_by_rank(
+  told: [Sentence],
+  all: [Sentence],
+  actions: Map<Text, Action>,
+  limit: Size,
+  skipped: Text?,
+) -> Bool {
+  every sentence in all {
+    told.has(sentence)
+      or is_own(sentence, skipped)
+      or cannot_fit(better_news(sentence, told, actions, skipped) + [sentence], all, actions, limit)
+  }
+}
+
+// Only a change can need more room than its own, and only if the skipped actor made one too.
+pub spec fn may_be_passed_over(
+  sentence: Sentence,
+  all: [Sentence],
+  actions: Map<Text, Action>,
+  skipped: Text?,
+) -> Bool {
+  is_sensitive(sentence, actions) and not can_skip_all(all, actions, skipped)
+}
+
+// A better sentence is only left out if it undoes nothing that's told, and is either the skipped
+// actor's own or one that may be passed over.
 pub spec fn are_best(
   told: [Sentence],
   left_out: [Sentence],
+  all: [Sentence],
   actions: Map<Text, Action>,
   skipped: Text?,
 ) -> Bool {
   every kept in told {
     every other in left_out {
       is_kept_over(kept, other, actions)
-        or (is_own(other, skipped) and not may_undo(kept, other, actions))
+        or (not may_undo(kept, other, actions)
+          and (is_own(other, skipped) or may_be_passed_over(other, all, actions, skipped)))
     }
   }
 }
@@ -195,7 +234,12 @@ pub fn choose(
   claim every told in result.0 { (old sentences).has(told) }
   claim every left_out in result.1 { (old sentences).has(left_out) }
   claim is_in_order(result.0, actions)
-  claim are_best(result.0, result.1, actions, skipped)
+  claim are_best(result.0, result.1, old sentences, actions, skipped)
+  claim if are_distinct(old sentences) and skipped is not none {
+    wastes_no_room(result.0, old sentences, actions, limit, skipped)
+      and gives_room_by_rank(result.0, old sentences, actions, limit, skipped)
+  }
+
   claim if are_distinct(old sentences) { skips_own(result.0, actions, skipped) }
   claim if can_skip_all(old sentences, actions, skipped) {
     result.0.size == limit or every left_out in result.1 { is_own(left_out, skipped) }
@@ -204,7 +248,9 @@ pub fn choose(
   claim is_most_important_first(result.0, actions)
   claim every told in result.0 {
     every left_out in result.1 {
-      importance(told, actions) >= importance(left_out, actions) or is_own(left_out, skipped)
+      importance(told, actions) >= importance(left_out, actions)
+        or is_own(left_out, skipped)
+        or may_be_passed_over(left_out, old sentences, actions, skipped)
     }
   }
 
@@ -213,6 +259,7 @@ pub fn choose(
   // Of sentences that tie, those that end latest are kept, so "closed" doesn't crowd out a later
   // "reopened".
   sentences = worst_first(sentences, actions)
+  spec sorted = sentences
   var kept = if skipped is some(reader) {
     skipping.split_off_told(edit sentences, actions, limit, reader)
   } else {
@@ -220,7 +267,9 @@ pub fn choose(
   }
 
   // But they're told oldest first, as a reader would assume.
+  spec unordered = kept
   put_in_order(edit kept, actions)
+  proof ranked_room_is_not_wasted(kept, sorted, unordered, old sentences, actions, limit, skipped)
   (kept, sentences)
 }
 

@@ -161,8 +161,19 @@ pub spec fn is_own(sentence: Sentence, reader: Text?) -> Bool {
   reader is some(id) and every actor in sentence.actors { actor == id }
 }
 
+pub spec fn has_changed_something(
+  actor: Text?,
+  events: [Event],
+  actions: Map<Text, Action>,
+) -> Bool {
+  any position in 0..events.size {
+    is_by(position, actor, events) and is_sensitive_at(position, events, actions)
+  }
+}
+
 // With room to spare, only the skipped actor's events are counted. That needn't hold if they did
 // something order-sensitive, since somebody else's change may not fit together with theirs.
+// `ranking.wastes_no_room` covers that case too.
 pub spec fn may_leave_room(
   summary: Summary,
   events: [Event],
@@ -170,13 +181,12 @@ pub spec fn may_leave_room(
   skipped: Text?,
 ) -> Bool {
   (every position in counted_in(summary) { is_by(position, skipped, events) })
-    or any position in 0..events.size {
-      is_by(position, skipped, events) and is_sensitive_at(position, events, actions)
-    }
+    or has_changed_something(skipped, events, actions)
 }
 
 // No event in the closing count is more important than one that's told, unless its actor is
-// skipped.
+// skipped, or it's a change that may not have fit with theirs. `ranking.gives_room_by_rank` says
+// that it really didn't.
 pub spec fn counts_least_important(
   summary: Summary,
   events: [Event],
@@ -188,6 +198,8 @@ pub spec fn counts_least_important(
       every counted in counted_in(summary) {
         importance_at(told, events, actions) >= importance_at(counted, events, actions)
           or is_by(counted, skipped, events)
+          or (is_sensitive_at(counted, events, actions)
+            and has_changed_something(skipped, events, actions))
       }
     }
   }

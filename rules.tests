@@ -82,6 +82,20 @@ test "only the skipped actor's more important event may be counted" {
   claim not counts_least_important(summary, events, sample_actions(), "Cy")
 }
 
+test "a more important change may be counted too, if the skipped actor made one" {
+  var actions = sample_actions()
+  for id in ["close", "reopen"] { actions[id].importance = 1 }
+  summary = summary_of([sentence("Ana edit a", [0])], [1, 2])
+  claim counts_least_important(
+    summary,
+    events_of("Ana edit a, Ben close b, Di reopen b"),
+    actions,
+    "Di",
+  )
+  history = "Ana edit a, {each("Ben close b, Di edit b", "Ben mention b, Di reopen b")}"
+  claim not counts_least_important(summary, events_of(history), actions, "Di")
+}
+
 test "a change can't be told after, or in place of, one that undid it" {
   events = events_of("Ana close a, Ben reopen a")
   actions = sample_actions()

@@ -21,8 +21,12 @@ pub fn split_off_told(
   proved require ranking.is_worst_first(sentences, actions)
   claim result.size <= limit and result.size + sentences.size == old sentences.size
   claim is_permutation(result + sentences, old sentences)
-  claim ranking.are_best(result, sentences, actions, reader)
-  claim if ranking.are_distinct(old sentences) { ranking.skips_own(result, actions, reader) }
+  claim ranking.are_best(result, sentences, old sentences, actions, reader)
+  claim if ranking.are_distinct(old sentences) {
+    ranking.skips_own(result, actions, reader)
+      and ranking.gives_room_by_rank(result, old sentences, actions, limit, reader)
+  }
+
   claim if ranking.can_skip_all(old sentences, actions, reader) {
     result.size == limit or every sentence in sentences { is_own(sentence, reader) }
   }
@@ -31,85 +35,169 @@ pub fn split_off_told(
     is_own(sentence, reader) or result.has(sentence)
   }
 
-  best = sentences.split_off(find_cut(sentences, actions, limit, reader))
-  marks = mark_told(best, actions, reader)
-  spec worst = sentences
-  spec marked = best
+  chosen = choose_told(sentences, actions, limit, reader)
+  all = replace(edit sentences, [])
   var told = List<Sentence>()
-  for index, sentence in take best {
-    invariant told == picked(marked, marks, index, true)
-    invariant sentences == worst + picked(marked, marks, index, false)
+  for index, sentence in take all {
+    invariant told == picked(old sentences, chosen, index, true)
+    invariant sentences == picked(old sentences, chosen, index, false)
 
-    if marks[index] { told.push(sentence) } else { sentences.push(sentence) }
+    if chosen.has(index) { told.push(sentence) } else { sentences.push(sentence) }
   }
 
-  proof split_is_fair(old sentences, worst.size, marks, told, sentences, actions, reader)
+  proof split_is_fair(old sentences, chosen, told, sentences, actions, limit, reader)
   told
 }
 
-// Returns how few of the worst sentences can be cut off, for what's told of the rest to fit.
-// Cutting off more never tells more, so it can search by halves.
-fn find_cut(sentences: [Sentence], actions: Map<Text, Action>, limit: Size, reader: Str) -> Size {
+// Returns the indexes of the sentences to tell. It takes other people's best first, and tells each
+// if it fits in the room left, together with all that it needs.
+fn choose_told(
+  sentences: [Sentence],
+  actions: Map<Text, Action>,
+  limit: Size,
+  reader: Str,
+) -> Set<Size> {
   proved require every sentence in sentences { actions.has(sentence.action) }
-  claim result <= max(sentences.size - limit, 0)
-  claim count_told(sentences[result..], actions, reader) <= limit
-  claim result == 0 or count_told(sentences[result - 1..], actions, reader) > limit
+  proved require ranking.is_worst_first(sentences, actions)
+  claim is_settled_from(0, result, sentences, actions, limit, reader)
+  claim has_later_changes(result, sentences, actions)
 
-  var low = 0, high = max(sentences.size - limit, 0)
-  while low < high {
-    decreases high - low
+  needs = direct_needs(sentences, actions)
+  is_news = sentences.map(sentence => sentence.actors.any(actor => actor != reader))
+  var told = Set<Size>()
+  for index in reverse 0..sentences.size {
+    invariant is_settled_from(index, told, sentences, actions, limit, reader)
+    invariant every earlier in told {
+      every later in needs[earlier] { told.has(later) }
+    }
 
-    // A cut at `high` fits, and one just before `low` doesn't.
-    invariant count_told(sentences[high..], actions, reader) <= limit
-      and (low == 0 or count_told(sentences[low - 1..], actions, reader) > limit)
-
-    middle = (low + high) / 2
-    if count_told(sentences[middle..], actions, reader) <= limit {
-      high = middle
+    if not is_news[index] { continue }
+    (needed, fits) = find_needed(index, needs, is_news, told, limit - told.size)
+    if fits {
+      spec before = told
+      told.add_all(needed)
+      proof telling_settles(index, needed, before, told, needs, sentences, actions, limit, reader)
     } else {
-      low = middle + 1
+      proof passing_over_settles(index, needed, told, needs, sentences, actions, limit, reader)
     }
   }
 
-  high
+  proof needs_reach_all(sentences.size, told, needs, sentences, actions)
+  told
 }
 
-fn count_told(sentences: [Sentence], actions: Map<Text, Action>, reader: Str) -> Size {
-  proved require every sentence in sentences { actions.has(sentence.action) }
-  claim result == mark_told(sentences, actions, reader).count(is_told => is_told)
-    and result <= sentences.size
-  claim if ranking.can_skip_all(sentences, actions, reader) {
-    result == sentences.count(sentence => not is_own(sentence, reader))
+// Finds a sentence and all that it needs that aren't told yet, and says whether they fit. It stops
+// as soon as they don't. Any news that it meets has had its turn, so that's known not to fit.
+fn find_needed(
+  start: Size,
+  needs: [List<Size>],
+  is_news: [Bool],
+  told: Set<Size>,
+  room: Size,
+) -> (Set<Size>, Bool) {
+  proved require start < needs.size
+    and is_news.size == needs.size
+    and point_forward(needs)
+    and not told.has(start)
+  claim are_reached_from(start, result.0, needs, told)
+  claim if result.1 {
+    result.0.size <= room and every index in result.0 { are_among(needs[index], result.0, told) }
+  } else {
+    result.0.size > room or any index in result.0 { index != start and is_news[index] }
   }
 
-  mark_told(sentences, actions, reader).count(is_told => is_told)
+  claim result.1 or room == 0 or any later in needs[start] { not told.has(later) }
+
+  var found = Set<Size>(), waiting: List<Size> = [start]
+  found.add(start)
+  if room == 0 { return (found, false) }
+  while waiting.pop() is some(index) {
+    invariant are_reached_from(start, found, needs, told) and found.size <= room
+    invariant every each in waiting { found.has(each) }
+    invariant every each in found { waiting.has(each) or are_among(needs[each], found, told) }
+    decreases room - found.size + waiting.size
+
+    spec queued = waiting
+    spec known = found
+    for done, later in needs[index] {
+      invariant are_reached_from(start, found, needs, told) and found.size <= room
+      invariant found.size - waiting.size == known.size - queued.size
+      invariant every each in waiting { found.has(each) }
+      invariant every each in known { found.has(each) }
+      invariant every each in queued { waiting.has(each) }
+      invariant every each in found { known.has(each) or waiting.has(each) }
+      invariant are_among(needs[index][..done], found, told)
+
+      if told.has(later) or not found.put(later) { continue }
+      if found.size > room or is_news[later] { return (found, false) }
+      waiting.push(later)
+    }
+  }
+
+  (found, true)
 }
 
-// Says of each sentence whether it's told, given room for all. Sentences that tie are sorted oldest
-// first, so this meets an object's equally important changes in the order that they happened.
-fn mark_told(sentences: [Sentence], actions: Map<Text, Action>, reader: Str) -> List<Bool> {
+// Returns, for each sentence, the indexes of those that make the next change to one of its objects.
+// A change is the importance and one object of an order-sensitive sentence. Sentences that tie are
+// sorted by their last events, so this meets an object's changes in the order that they happened.
+fn direct_needs(sentences: [Sentence], actions: Map<Text, Action>) -> List<List<Size>> {
   proved require every sentence in sentences { actions.has(sentence.action) }
-  claim result.size == sentences.size and are_marks_for(result, sentences, actions, reader)
+  claim are_needs_of(result, sentences, sentences.size, actions)
 
-  // A change is the importance and one object of an order-sensitive sentence.
-  var marks = List<Bool>(), told_changes = Set<(Int, Text)>()
-  for done, sentence in sentences {
-    invariant marks.size == done and are_marks_for(marks, sentences, actions, reader)
-    invariant every change: (Int, Text) {
-      told_changes.has(change)
-        == any i in 0..done { marks[i] and makes(sentences[i], change, actions) }
+  var needs = List.filled(sentences.size, List<Size>()), latest = Map<(Int, Text), Size>()
+  for index, sentence in sentences {
+    invariant are_needs_of(needs, sentences, index, actions)
+    invariant every change, at in latest { at < index and makes(sentences[at], change, actions) }
+    invariant every i in 0..index {
+      every change: (Int, Text) {
+        if makes(sentences[i], change, actions) { latest.get(change) is some(at) and i <= at }
+      }
     }
 
     action = actions[sentence.action]
-    is_told = sentence.actors.any(actor => actor != reader)
-      or (action.is_order_sensitive
-        and sentence.objects.any(object => told_changes.has((action.importance, object))))
-    if is_told and action.is_order_sensitive {
-      told_changes.extend(sentence.objects.map(object => (action.importance, object)))
-    }
+    if not action.is_order_sensitive { continue }
+    followed = record_changes(edit latest, action.importance, sentence.objects, index)
+    spec before = needs
+    for done, earlier in followed {
+      invariant needs.size == before.size and every i in 0..needs.size {
+        every later: Size {
+          needs[i].has(later)
+            == (before[i].has(later) or (later == index and followed[..done].has(i)))
+        }
+      }
 
-    marks.push(is_told)
+      if needs[earlier].last() != index { needs[earlier].push(index) }
+    }
   }
 
-  marks
+  needs
+}
+
+// Makes a sentence the latest to change its objects, and returns the ones that were.
+fn record_changes(
+  edit latest: Map<(Int, Text), Size>,
+  importance: Int,
+  objects: [Text],
+  index: Size,
+) -> List<Size> {
+  claim every earlier in result {
+    any object in objects { (old latest).get((importance, object)) == earlier }
+  }
+
+  claim every object in objects {
+    if (old latest).get((importance, object)) is some(earlier) { result.has(earlier) }
+  }
+
+  claim every change: (Int, Text) {
+    latest.get(change)
+      == if change.0 == importance and objects.has(change.1) {
+        index
+      } else {
+        (old latest).get(change)
+      }
+  }
+
+  followed = objects.filter_map(object => latest.get((importance, object)))
+  for object in objects { latest[(importance, object)] = index }
+  followed
 }

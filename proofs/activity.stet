@@ -159,6 +159,19 @@ proof fn older_happened_before(
   claim rules.happened_before(older.events, newer.events, events, actions)
 }
 
+proof fn own_changes_are_events(
+  all: [Sentence],
+  events: [Event],
+  actions: Map<Text, Action>,
+  skipped: Text?,
+) {
+  require are_sound(all, events, actions)
+    and every sentence in all { has_its_actors(sentence, events) }
+
+  claim ranking.can_skip_all(all, actions, skipped)
+    or rules.has_changed_something(skipped, events, actions)
+}
+
 proof fn ranking_is_fair(
   all: [Sentence],
   left_out: [Sentence],
@@ -173,7 +186,10 @@ proof fn ranking_is_fair(
   require every position: Size { times_told(all, position) <= 1 }
   require are_sound(told, events, actions) and are_sound(left_out, events, actions)
   require every sentence in left_out { has_its_actors(sentence, events) }
-  require ranking.is_in_order(told, actions) and ranking.are_best(told, left_out, actions, skipped)
+  require ranking.can_skip_all(all, actions, skipped)
+    or rules.has_changed_something(skipped, events, actions)
+  require ranking.is_in_order(told, actions)
+    and ranking.are_best(told, left_out, all, actions, skipped)
   require every position in rules.counted_in(summary) {
     any sentence in left_out { sentence.events.has(position) }
   }
@@ -195,7 +211,10 @@ proof fn ranking_is_fair(
       rules.happened_before(left_out[j].events, told[i].events, events, actions)
     }
   } by {
-    older_happened_before(left_out[j], told[i], events, actions)
+    two_are_apart(told + left_out, i, told.size + j)
+    if ranking.may_undo(told[i], left_out[j], actions) {
+      older_happened_before(left_out[j], told[i], events, actions)
+    }
   }
 }
 

@@ -42,15 +42,23 @@ fn is_quick(shape: Str, events: [Event], max_sentences: Size) -> Bool {
   false
 }
 
-fn check(shape: Str, event_at: fn(Int) -> Event) {
+fn check(shape: Str, event_at: fn(Int) -> Event, most_room: Size = count * 3 / 4) {
   events = List.filled_by(count, event_at)
-  for max_sentences in [5, count * 3 / 4] {
+  for max_sentences in [5, most_room] {
     if not is_quick(shape, events, max_sentences) { panic("skipping is too slow") }
   }
 }
 
 fn change(turn: Int) -> Str {
   if turn % 2 == 0 { "close" } else { "reopen" }
+}
+
+// Many people each close a ticket. The reader reopens them all, and then changes one over and over,
+// so that each person's sentence needs all of the reader's.
+fn answered_at_length(n: Int) -> Event {
+  third = count / 3
+  if n < third { return event(n + 1, "close", n) }
+  if n < 2 * third { event(reader, "reopen", n - third) } else { event(reader, change(n), 0) }
 }
 
 fn main() {
@@ -61,4 +69,15 @@ fn main() {
     "the reader answers each",
     n => event(if n % 2 == 0 { 1 } else { reader }, "action {n}", n / 2),
   )
+  check(
+    "the second half the reader's",
+    n => event(if n < count / 2 { 1 } else { reader }, change(n), 0),
+    count / 4,
+  )
+
+  // This shape's time grows with the room, as README.md says, so with much room it's only printed.
+  check("the reader answers all at length", answered_at_length, 20)
+  options = Options { reader: "user {reader}", max_sentences: 1000, skip_own_sentences: true }
+  time = time_for(List.filled_by(count, answered_at_length), options)
+  Console.print("the same, room for 1000: {time.ms()} ms skipping")
 }

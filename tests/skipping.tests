@@ -111,8 +111,8 @@ test "a change and the reader's later one are told together or not at all, withi
   expect told(history, room_for(3)) == "Ben closed A. You reopened A. Cy edited Z."
   expect told(history, room_for(2)) == "Ben closed A. You reopened A. And 1 more update."
 
-  // Cy's edit is less important than Ben's closing, so it can't have the room.
-  expect told(history, room_for(1)) == "3 updates."
+  // Cy's edit is less important than Ben's closing, but may have the room that that can't use.
+  expect told(history, room_for(1)) == "Cy edited Z. And 2 more updates."
 }
 
 test "a change that doesn't fit with the reader's leaves its room to other news" {
