@@ -1,6 +1,7 @@
 // Examples of people taking turns at order-sensitive actions.
 
 import activity { Action, Event, Options, Summary }
+import random
 import ../helpers { events_of, verb }
 
 const actions: Map<Text, Action> = Map.of_pairs([
@@ -46,4 +47,48 @@ test "joining never gives one action twice in a row" {
     == "Ana and Ben claimed A. Ana and Ben claimed and closed A."
   expect told("Ana close A, Ana reopen A, Ana close A", options)
     == "Ana closed, reopened and closed A."
+}
+
+// Takes turns such as "Ana approve AB, Ben approve AC", where each letter is an object.
+fn in_turns(turns: Str) -> List<Event> {
+  events_of(turns)
+    .flat_map(turn => turn.object.char_list().map(letter => Event { ..turn, object: "{letter}" }))
+}
+
+fn told_in_full(events: [Event]) -> Text {
+  activity.summarize(events, actions, Options { max_names: 4 }).paragraph()
+}
+
+const batches = "Ana approve ABCD, Ben approve ABEF, Cy approve ACEG"
+
+const by_person =
+  "Ana approved A, B, C and D. Ben approved A, B, E and F. Cy approved A, C, E and G."
+
+test "overlapping batches are told by person" {
+  expect told_in_full(in_turns(batches)) == by_person
+}
+
+test "what happens meanwhile to another object doesn't break the batches up" {
+  events = in_turns(batches).flat_map(event => [event] + events_of("Eli edit Z"))
+  expect told_in_full(events) == "{by_person} Eli edited Z."
+}
+
+test "eight people's batches take at most eight sentences" {
+  var rng = random.new(1), events = List<Event>()
+  for person in 0..8 {
+    var documents = List.filled_by(1000, n => "document {n}")
+    rng.shuffle(edit documents)
+    events.append(documents[..500].map(object => Event {
+      actor: "user {person}",
+      action: "approve",
+      object,
+    }))
+  }
+
+  summary = activity.summarize(events, actions, Options { max_sentences: events.size })
+  expect summary.sentences.size <= 8 and summary.closing_count is none
+}
+
+test "equal batches are still one clause" {
+  expect told_in_full(in_turns("Ana approve AB, Ben approve AB")) == "Ana and Ben approved A and B."
 }
