@@ -1,7 +1,7 @@
 # Notes
 
 ## Open questions
-None.
+- **If somebody does their turn's action to another object too, is that "another object" or part of their batch?** Rule 13 can't hold on both readings. Take "Ana closes A, Ana closes B, Ben reopens B, Ana closes C". If C is the other object, A and B have to share a clause. If B is, A and C do. Rule 4 forbids all three together. So we take such an object as part of the batch, and what's done to it counts as turns too. But if it also has an event that isn't order-sensitive, as in "Eli edited Z", it's another object, and never breaks up batches that overlap. A batch that overlaps no other isn't taken as people taking turns, so such an object can still split it.
 
 ## Rules that must always hold
 A clause tells one action, and a sentence is one clause or several with the same actors. A sentence is my own if I, the reader, am its only actor. A sentence needs every later sentence that rule 7 requires with it.
@@ -18,6 +18,8 @@ A clause tells one action, and a sentence is one clause or several with the same
 10. Whatever I'm told about other people without skipping my own sentences, I'm still told with it.
 11. No order-sensitive clause holds two of one person's events on an object with another person's event on it between them.
 12. Somebody else's sentence is never only counted if it, and the sentences that it needs, would fit in the unused room.
+13. Where people take turns, each doing one order-sensitive action to a batch of objects, and nothing else happens to those objects, it takes no more clauses than there were turns, whatever happens meanwhile to other objects.
+14. Two clauses that could be one are one.
 
 ## Other rules
 - Importance outranks time. If closing matters more than reopening, a later reopening is told after every closing, or only counted.

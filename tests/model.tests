@@ -302,3 +302,77 @@ test "the rules hold for every history of four events among two people and two t
     expect_rules_hold(List.filled_by(4, at => kinds[history / kinds.size.pow(at) % kinds.size]), 4)
   }
 }
+
+// Each turn is one person's action on a batch of things. People may have several turns, and a batch
+// may have a thing twice.
+fn random_turns(people: [Text], thing: Str, edit rng: random.Rng) -> List<List<Event>> {
+  things = 2 + rng.below(7)
+  has_two_actions = rng.below(2) == 0
+  List.filled_by(2 + rng.below(7), _ => {
+    actor = people[rng.below(people.size)]
+    action = if has_two_actions and rng.below(3) == 0 { "reopen" } else { "close" }
+    List.filled_by(1 + rng.below(6), _ => Event {
+      actor,
+      action,
+      object: "{thing}{rng.below(things)}",
+    })
+  })
+}
+
+// Mixes two histories, and keeps the order of each.
+fn mixed(a: [Event], b: [Event], edit rng: random.Rng) -> List<Event> {
+  var events = copy a
+  places = List.filled_by(b.size, _ => rng.below(a.size + 1)).sorted()
+  for index, event in b { events.insert(places[index] + index, event) }
+  events
+}
+
+// The turns are taken on documents, and whatever happens meanwhile is to something else.
+fn expect_a_clause_a_turn(turns: [List<Event>], meanwhile: [Event], edit rng: random.Rng) {
+  events = mixed(turns.flat_map(turn => turn), meanwhile, edit rng)
+  expect_rules_hold(events, events.size)
+  summary = summarize(events, sample_actions(), Options { max_sentences: events.size })
+  expect summary.sentences.count(each => each.objects.any(id => id.starts_with("document")))
+    <= turns.size
+}
+
+const team: List<Text> = ["ana", "ben", "cy"]
+
+test "turns take no more clauses than there were turns" (seed: u64) {
+  var rng = random.new(seed)
+  for _ in 0..10 {
+    expect_a_clause_a_turn(random_turns(team, "document", edit rng), [], edit rng)
+  }
+}
+
+test "that holds whatever other people do to other things, in turns or not" (seed: u64) {
+  var rng = random.new(seed)
+  var meanwhile = random_turns(["di", "eli"], "ticket", edit rng).flat_map(turn => turn)
+  if rng.below(2) == 0 { rng.shuffle(edit meanwhile) }
+  expect_a_clause_a_turn(random_turns(team, "document", edit rng), meanwhile, edit rng)
+}
+
+test "it holds if the same people do the same to other things, once to each" (seed: u64) {
+  var rng = random.new(seed)
+  var meanwhile = random_turns(team, "ticket", edit rng).flat_map(turn => turn)
+  for index, edit event in meanwhile { event.object = "ticket{index}" }
+  expect_a_clause_a_turn(random_turns(team, "document", edit rng), meanwhile, edit rng)
+}
+
+// NOTES.md says why these batches all overlap, and the other things are all edited.
+test "it holds if the same people do anything to other things that are also edited" (seed: u64) {
+  var rng = random.new(seed)
+  var turns = random_turns(team, "document", edit rng)
+  for index, edit turn in turns {
+    if index < 2 {
+      for edit event in turn { event.actor = team[index] }
+    }
+
+    turn.insert(rng.below(turn.size + 1), Event { ..turn[0], object: "document0" })
+  }
+
+  changes = random_turns(team, "ticket", edit rng).flat_map(turn => turn)
+  var meanwhile = changes + changes.map(event => Event { ..event, action: "edit" })
+  rng.shuffle(edit meanwhile)
+  expect_a_clause_a_turn(turns, meanwhile, edit rng)
+}
