@@ -31,8 +31,17 @@ pub spec fn is_group(group: [Size], events: [Event]) -> Bool {
 
 // Splits the events of order-sensitive actions into groups, each of which is a rising list of
 // positions. The other events are left out, but can still come between these.
-pub fn find_groups(events: [Event], actions: Map<Text, Action>) -> List<List<Size>> {
+//
+// To propose a grouping, give each event a label. Events with one label stay together if one clause
+// can tell them, and those with different labels only merge as runs on different objects do. The
+// groups are sound whatever the labels are.
+pub fn find_groups(
+  events: [Event],
+  actions: Map<Text, Action>,
+  labels: [Int] = [],
+) -> List<List<Size>> {
   require events.all(event => actions.has(event.action))
+  proved require labels.size == 0 or labels.size == events.size
   claim every group in result { is_group(group, events) }
 
   claim every position: Size {
@@ -40,19 +49,28 @@ pub fn find_groups(events: [Event], actions: Map<Text, Action>) -> List<List<Siz
   }
 
   var groups = List<List<Size>>()
-  kinds = sensitive_runs_by_kind(events, actions).into_list()
+  kinds = sensitive_runs_by_kind(events, actions, labels).into_list()
   for index, (kind, runs) in kinds {
     invariant every position: Size {
       times_in(groups, position) == kinds[..index].sum(entry => times_in_runs(entry.1, position))
     }
 
-    groups.append(groups_for(runs, proof_only(events), proof_only(kind)))
+    if labels.is_empty() {
+      groups.append(groups_for(runs, proof_only(events), proof_only(kind)))
+    } else {
+      proposed = merged_by_label(runs, labels, proof_only(events), proof_only(kind))
+      groups.append(groups_for(proposed, proof_only(events), proof_only(kind)))
+    }
   }
 
   groups
 }
 
-fn sensitive_runs_by_kind(events: [Event], actions: Map<Text, Action>) -> Map<Kind, List<Run>> {
+fn sensitive_runs_by_kind(
+  events: [Event],
+  actions: Map<Text, Action>,
+  labels: [Int],
+) -> Map<Kind, List<Run>> {
   proved require every event in events { actions.has(event.action) }
   claim every kind, runs in result { are_of_kind(runs, events, kind) }
   claim every position: Size {
@@ -60,7 +78,7 @@ fn sensitive_runs_by_kind(events: [Event], actions: Map<Text, Action>) -> Map<Ki
   }
 
   var runs_by_kind = Map<Kind, List<Run>>()
-  runs = runs_in(events)
+  runs = runs_in(events, labels)
   spec all = runs
   for index, run in take runs {
     invariant every kind, alike in runs_by_kind { are_of_kind(alike, events, kind) }
@@ -94,6 +112,7 @@ fn groups_for(
   kind: ProofOnly<Kind>,
 ) -> List<List<Size>> {
   proved require are_of_kind(runs, events, kind)
+
   claim every group in result { is_group(group, events) }
 
   claim every position: Size { times_in(result, position) == times_in_runs(runs, position) }
@@ -101,8 +120,44 @@ fn groups_for(
   merged(runs, events, kind).map(run => run.positions.sorted())
 }
 
+// Merges the runs that have the same label. They're given and returned in the order that they
+// start.
+fn merged_by_label(
+  runs: [Run],
+  labels: [Int],
+  events: ProofOnly<List<Event>>,
+  kind: ProofOnly<Kind>,
+) -> List<Run> {
+  proved require are_of_kind(runs, events, kind) and labels.size == events.size
+  claim are_of_kind(result, events, kind)
+  claim every position: Size {
+    times_in_runs(result, position) == times_in_runs(runs, position)
+  }
+
+  by_label = runs.sorted_by(run => labels[run.span.first])
+  var groups = List<Run>(), start = 0
+  for index, run in by_label {
+    invariant are_of_kind(groups, events, kind)
+      and 0 <= start <= index
+      and (index < by_label.size or start == index)
+    invariant every position: Size {
+      times_in_runs(groups, position) == times_in_runs(by_label[..start], position)
+    }
+
+    if by_label.get(index + 1) is some(next) and labels[next.span.first] == labels[run.span.first] {
+      continue
+    }
+
+    groups.append(merged(by_label[start..index + 1], events, kind))
+    start = index + 1
+  }
+
+  groups.sort_by(run => run.span.first)
+  groups
+}
+
 // Returns the runs of every action, in the order that they start.
-fn runs_in(events: [Event]) -> List<Run> {
+fn runs_in(events: [Event], labels: [Int]) -> List<Run> {
   claim every run in result { is_single(run, events, events.size) }
   claim every position: Size {
     times_in_runs(result, position) == Int(position < events.size)
@@ -135,7 +190,9 @@ fn runs_in(events: [Event]) -> List<Run> {
     if latest_run.get(event.object) is some(index) {
       edit run = runs[index]
       last = events[run.span.last]
-      if last.action == event.action and not overtaken.has((index, event.actor)) {
+      if last.action == event.action
+          and labels.get(run.span.last) == labels.get(position)
+          and not overtaken.has((index, event.actor)) {
         if last.actor != event.actor { overtaken.add((index, last.actor)) }
         run.positions.push(position)
         run.span.last = position

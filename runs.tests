@@ -1,6 +1,8 @@
 import ./helpers { events_of, sample_actions }
 
-fn groups(text: Str) -> List<List<Size>> { find_groups(events_of(text), sample_actions()).sorted() }
+fn groups(text: Str, labels: [Int] = []) -> List<List<Size>> {
+  find_groups(events_of(text), sample_actions(), labels).sorted()
+}
 
 test "consecutive events on an object are merged, whoever did them" {
   expect groups("Ana close a, Ben close a, Cy close a") == [[0, 1, 2]]
@@ -43,4 +45,17 @@ test "a third object isn't merged across an event on the second" {
 
 test "a run can join an earlier group when the latest is cut off" {
   expect groups("Ana close a, Cy like b, Ana close b, Cy like b, Ana close c") == [[0, 4], [2]]
+}
+
+test "events with one label stay together" {
+  expect groups("Ana close a, Ana close b, Ben close b", [0, 0, 1]) == [[0, 1], [2]]
+  expect groups("Ana close a, Ana close b, Cy like b, Ana close c", [0, 1, 2, 0]) == [[0, 3], [1]]
+}
+
+test "objects with the same actors are merged, whatever their labels" {
+  expect groups("Ana close a, Ana close b", [0, 1]) == [[0, 1]]
+}
+
+test "a label can't make a group that isn't true" {
+  expect groups("Ana close a, Ben close b, Ben reopen b", [0, 0, 0]) == [[0], [1], [2]]
 }
