@@ -42,6 +42,12 @@ pub spec fn is_ascending(positions: [Size]) -> Bool {
   }
 }
 
+pub spec fn are_positions(groups: [List<Size>], event_count: Int) -> Bool {
+  every group in groups {
+    every position in group { position < event_count }
+  }
+}
+
 // How many times the groups have this position.
 pub spec fn times_in(groups: [List<Size>], position: Size) -> Int {
   groups.sum(group => group.count_of(position))

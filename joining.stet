@@ -92,7 +92,7 @@ fn follows(
 }
 
 // Returns, for each event, the position of the one before it on the same object, or else -1.
-fn previous_on_object(events: [Event]) -> List<Int> {
+pub fn previous_on_object(events: [Event]) -> List<Int> {
   claim are_previous(result, events)
 
   var previous = List<Int>(), latest = Map<Str, Int>()

@@ -75,7 +75,7 @@ spec fn is_next(single: Sentence, end: Int, events: [Event]) -> Bool {
   }
 }
 
-spec fn are_previous(previous: [Int], events: [Event]) -> Bool {
+pub spec fn are_previous(previous: [Int], events: [Event]) -> Bool {
   previous.size == events.size
     and every at in 0..events.size { is_previous(previous[at], at, events) }
 }
