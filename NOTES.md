@@ -2,6 +2,7 @@
 
 ## Open questions
 - **If somebody does their turn's action to another object too, is that "another object" or part of their batch?** Rule 13 can't hold on both readings. Take "Ana closes A, Ana closes B, Ben reopens B, Ana closes C". If C is the other object, A and B have to share a clause. If B is, A and C do. Rule 4 forbids all three together. So we take such an object as part of the batch, and what's done to it counts as turns too. But if it also has an event that isn't order-sensitive, as in "Eli edited Z", it's another object, and never breaks up batches that overlap. A batch that overlaps no other isn't taken as people taking turns, so such an object can still split it.
+- **Should rule 13 hold even where it makes more clauses in all?** Ana approves A and B, and Ben approves B and C. If they do the same with new objects ten times, three clauses could tell it all. But each round's objects would then be in three clauses for two turns, "whatever happens to other objects". We keep the rule, and give twenty.
 
 ## Rules that must always hold
 A clause tells one action, and a sentence is one clause or several with the same actors. A sentence is my own if I, the reader, am its only actor. A sentence needs every later sentence that rule 7 requires with it.
@@ -25,7 +26,8 @@ A clause tells one action, and a sentence is one clause or several with the same
 - Importance outranks time. If closing matters more than reopening, a later reopening is told after every closing, or only counted.
 - Between actions of equal importance, order-sensitive sentences come first, so an edit and then a deletion read "Ben deleted A. Ana edited A." The others follow by how many combinations of actor and object their clauses tell in all, which repeats don't add to.
 - Of sentences that still tie, those whose last events are newest are kept. They're told oldest first by their first events.
-- Where rule 11 splits a clause, the repeat starts the new one: "Ana and Ben claimed A. Ana claimed A."
+- Order-sensitive events are grouped by object. Where rule 11 splits such a clause, the repeat starts the new one: "Ana and Ben claimed A. Ana claimed A."
+- Where that spreads overlapping turns over more clauses than there were turns, each turn is a clause instead, and those are then merged as rule 14 requires. So a repeat whose first event is told with its batch may share a clause with the person in between.
 - Clauses may join if they have the same actors, by id and in any order, and equally important actions. An order-sensitive clause joins only other order-sensitive ones with the same objects, and only as rule 4 allows. A sentence never gives one action twice in a row.
 - Clauses are taken in the order that they'd be told without joining, with room for all. Each goes into the first sentence so far that has room and that it may join, or else starts a new one.
 - Joining comes before choosing what fits. The limit on sentences counts joined ones, and each is told whole or counted whole.

@@ -98,7 +98,7 @@ A `Summary` has `sentences`, an optional `closing_count`, and `paragraph()` to j
 
 `summarize` fails with `:unknown_action(id)` if an action has no wording, and with `:unknown_name(id)` if `names` is given and lacks an actor or object other than the reader.
 
-The grouping is greedy. It favors large groups, but may miss the largest, and may not find the fewest sentences.
+The grouping is greedy. It favors large groups, but may miss the largest, and may not find the fewest sentences. Where people take turns at order-sensitive actions on overlapping batches, and nothing else happens to those objects, it takes no more clauses than there were turns: "Ana approved A and B. Ben approved B and C." NOTES.md says what counts as a batch.
 
 100,000 events take under 0.4 s in most shapes, and a million order-sensitive ones took under 2 s in each workflow that we tried. Other actions are slower where many people share objects, each in a different mix, so limit how many events you pass:
 
@@ -138,6 +138,8 @@ Joining clauses took at most about twice as long as not joining them, for 200,00
 
 **Only tested**, by examples, generated histories and exhaustive small ones:
 - That events are grouped at all. A sentence for each event would satisfy the proofs. The tests check that no two clauses could have been one. That a larger group goes before a smaller one is only tried on a few examples, and doesn't always hold.
+- That overlapping turns take no more clauses than there were turns, and that it's the repeat that starts a new clause when somebody takes something back.
+- That a sentence that isn't order-sensitive never gives one action twice in a row.
 - That clauses are joined at all, and which sentence each goes into. The tests compare that with a slow model.
 - That joining doesn't change which clauses are skipped when there's room for all.
 - That `actors` and `objects` are in the order that they first appear, and the wording of a failure.

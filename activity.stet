@@ -15,7 +15,7 @@ import ./joining
 import ./phrases
 import ./ranking
 import ./rules
-import ./runs
+import ./turns
 
 // Somebody did something to something. All three are ids, which are compared exactly. Actors and
 // objects share their ids, since a person can be either, so keep user 7 apart from document 7.
@@ -318,7 +318,7 @@ fn find_groups(events: [Event], actions: Map<Text, Action>) -> List<List<Size>> 
     if not actions[event.action].is_order_sensitive { unordered.push(position) }
   }
 
-  runs.find_groups(events, actions) + blocks.find_groups(events, unordered)
+  turns.find_groups(events, actions) + blocks.find_groups(events, unordered)
 }
 
 fn clause_for(group: [Size], events: [Event]) -> Clause {

@@ -40,7 +40,7 @@ pub fn find_groups(
   actions: Map<Text, Action>,
   labels: [Int] = [],
 ) -> List<List<Size>> {
-  require events.all(event => actions.has(event.action))
+  proved require every event in events { actions.has(event.action) }
   proved require labels.size == 0 or labels.size == events.size
   claim every group in result { is_group(group, events) }
 

@@ -9,7 +9,7 @@ import ./joining
 // For each event, the position of the one before it on its object, or else -1, and of the one after
 // it, or else the number of events.
 pub type Timeline { pub readonly previous: List<Int>, pub readonly next: List<Int> }
-  claim @previous.size == @next.size
+  claim @previous.size == @next.size and every earlier in @previous { earlier < @next.size }
 
 pub fn Timeline.of(events: [Event]) -> Timeline {
   claim result.next.size == events.size

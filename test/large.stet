@@ -30,6 +30,22 @@ fn overlapping_runs() -> List<Event> {
   events
 }
 
+// People in turn each close a random half of the objects. A crowd then closes the first two.
+fn overlapping_batches(people: Size, crowd: Size) -> List<Event> {
+  var rng = random.new(1), events = List<Event>()
+  for actor in 0..people {
+    for object in 0..2 * count / people {
+      if rng.below(2) == 0 { events.push(event(actor, "close", object)) }
+    }
+  }
+
+  for actor in people..people + crowd {
+    events.extend([event(actor, "close", 0), event(actor, "close", 1)])
+  }
+
+  events
+}
+
 fn check(shape: Str, events: [Event], expected_sentences: Size? = none) {
   actions: Map<Text, Action> =
     Map.of_pairs([("like", action("liked", false)), ("close", action("closed", true))])
@@ -58,6 +74,7 @@ fn main() {
     check("{action_id}, sparse", random_events(action_id, 20_000, 20_000))
     check("{action_id}, dense", random_events(action_id, 300, 300))
     check("{action_id}, crowd", random_events(action_id, 12_000, 20))
+    check("{action_id}, small team", random_events(action_id, 20, 12_500))
   }
 
   check(
@@ -66,4 +83,6 @@ fn main() {
     count / 2 + 1,
   )
   check("overlapping runs", overlapping_runs(), count / 3 + 1)
+  check("overlapping batches", overlapping_batches(8, 0), 8)
+  check("overlapping batches, and then a crowd", overlapping_batches(20, 9000), 21)
 }

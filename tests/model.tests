@@ -376,3 +376,13 @@ test "it holds if the same people do anything to other things that are also edit
   rng.shuffle(edit meanwhile)
   expect_a_clause_a_turn(turns, meanwhile, edit rng)
 }
+
+// Rule 13 doesn't limit the clauses here, since something else happens to the documents.
+test "the other rules hold if documents are edited between the turns" (seed: u64) {
+  var rng = random.new(seed)
+  events = random_turns(team, "document", edit rng).flat_map(turn => {
+    turn + [Event { actor: "di", action: "edit", object: "document{rng.below(9)}" }]
+  })
+
+  expect_rules_hold(events, events.size)
+}

@@ -73,6 +73,28 @@ test "what happens meanwhile to another object doesn't break the batches up" {
   expect told_in_full(events) == "{by_person} Eli edited Z."
 }
 
+test "nor does it if one of the people approved that object too" {
+  events = events_of("Ana approve Z")
+    + in_turns(batches).flat_map(event => [event] + events_of("Eli edit Z"))
+  expect told_in_full(events) == "Ana approved Z. {by_person} Eli edited Z."
+}
+
+test "other objects are still told together where that takes fewer clauses" {
+  grid = "Ana approve X, Ben approve XY, Cy approve Y, Ana approve Y, Cy approve X"
+  expect told_in_full(in_turns("{batches}, {grid}"))
+    == "{by_person} Ana, Ben and Cy approved X and Y."
+}
+
+test "an edit to a batch's objects ends the turn" {
+  expect told_in_full(in_turns("Ana approve AB, Eli edit AB, Ana approve CD, Ben approve CE"))
+    == "Ana approved A and B. Ana approved C and D. Ben approved C and E. Eli edited A and B."
+}
+
+test "somebody's two turns on an object are told apart to keep to a clause a turn" {
+  expect told_in_full(in_turns("Ana close AB, Ben reopen B, Ana close AB"))
+    == "Ana closed A and B. Ben reopened B. Ana closed A and B."
+}
+
 test "eight people's batches take at most eight sentences" {
   var rng = random.new(1), events = List<Event>()
   for person in 0..8 {
@@ -91,4 +113,6 @@ test "eight people's batches take at most eight sentences" {
 
 test "equal batches are still one clause" {
   expect told_in_full(in_turns("Ana approve AB, Ben approve AB")) == "Ana and Ben approved A and B."
+  expect told_in_full(in_turns("{batches}, Di approve GECA"))
+    == by_person.replace("Cy", "Cy and Di")
 }
