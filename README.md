@@ -81,7 +81,9 @@ An `Event` holds three ids. Actors and objects share their ids, so that "Ana men
 | `importance` | `0` | Greater comes first |
 | `is_order_sensitive` | `false` | Never merge this action across another event on one of its objects, nor somebody's repeat of it across somebody else's |
 
-Give order-sensitive actions that undo each other, such as locking and unlocking, the same importance. They're then told in the order that they happened, and the latest is the last to be left out. Otherwise importance wins, and a summary can end with "Ana unlocked the plan" though Ben has locked it since.
+Give order-sensitive actions that undo each other, such as locking and unlocking, the same importance. Those on one object are then told in the order that they happened, and the latest is the last to be left out. Otherwise importance wins, and a summary can end with "Ana unlocked the plan" though Ben has locked it since.
+
+Where it matters whether an edit came before or after an approval, make editing order-sensitive too, and as important as approving. Otherwise both histories read "Ben approved the plan. Ana edited the plan."
 
 | `Options` field | Default | What it's for |
 |-|-|-|
@@ -100,14 +102,17 @@ A `Summary` has `sentences`, an optional `closing_count`, and `paragraph()` to j
 
 The grouping is greedy. It favors large groups, but may miss the largest, and may not find the fewest sentences. Where people take turns at order-sensitive actions on overlapping batches, and nothing else happens to those objects, it takes no more clauses than there were turns: "Ana approved A and B. Ben approved B and C." NOTES.md says what counts as a batch.
 
-100,000 events take under 0.4 s in most shapes, and a million order-sensitive ones took under 2 s in each workflow that we tried. Other actions are slower where many people share objects, each in a different mix, so limit how many events you pass:
+100,000 events take under 0.4 s in most shapes. A million order-sensitive ones took about 2 s in eight overlapping batches, and 5 s at random. Other actions are slower where people share many objects, or many people share a few, each in a different mix. So limit how many events you pass:
 
-| Events | 100,000 | 400,000 |
-|-|-|-|
-| Everyone follows everyone else | 1 s | 7 s |
-| A crowd, each of whom likes some of the same 20 things | 3 s | 48 s |
+| Events | 100,000 | 200,000 | 400,000 |
+|-|-|-|-|
+| Everyone follows everyone else | 0.4 s | 1 s | 3 s |
+| A crowd, each of whom likes about 8 of the same 20 things | 2 s | 7 s | 29 s |
+| Twenty people view documents at random, about 8 views to a document | 2 s | 6 s | 35 s |
 
-Joining clauses took at most about twice as long as not joining them, for 200,000 events in each shape that we tried. Skipping the reader's sentences took up to about 1.6 times as long as not skipping with room for 5, and 3 times with room for 150,000.
+We know of one slow order-sensitive shape, which took 19 s for 220,000 events: twenty people's large overlapping batches, followed on the same objects by a group that grows by one person and one object at a time, to 150 of each.
+
+Joining clauses took at most about twice as long as not joining them, for 200,000 events in each shape that we tried. Skipping the reader's sentences took up to about 1.4 times as long as not skipping, with one exception. It's slow with room for thousands of sentences, if many people's changes each need more of the reader's than fit, since each is tried in turn. For 200,000 such events, it took 0.2 s with room for 5, 0.7 s with room for 1,000, 6 s with room for 10,000 and 34 s with room for 50,000.
 
 ## How sure you can be
 **Proved** of `summarize`, for any events, actions and options:
@@ -144,4 +149,4 @@ Joining clauses took at most about twice as long as not joining them, for 200,00
 - That joining doesn't change which clauses are skipped when there's room for all.
 - That `actors` and `objects` are in the order that they first appear, and the wording of a failure.
 
-No time is proved. test/growth.stet fails if a workflow of order-sensitive events is much slower than as many unrelated events. test/joining_time.stet fails if joining takes over 2.5 times as long as not joining, and test/skipping_time.stet if skipping takes over 8 times as long. test/large.stet prints the times of other shapes, and doesn't fail if they grow.
+No time is proved. test/growth.stet fails if a workflow of order-sensitive events is much slower than as many unrelated events. test/joining_time.stet fails if joining takes over 2.5 times as long as not joining, and test/skipping_time.stet if skipping takes over 8 times as long, apart from its slow case above. test/large.stet prints the times of other shapes, and doesn't fail if they grow.

@@ -49,6 +49,15 @@ test "joining never gives one action twice in a row" {
     == "Ana closed, reopened and closed A."
 }
 
+test "an order-sensitive edit shows whether it came before or after an approval" {
+  var strict = actions
+  strict["edit"].is_order_sensitive = true
+  expect activity.summarize(events_of("Ana edit A, Ben approve A"), strict).paragraph()
+    == "Ana edited A. Ben approved A."
+  expect activity.summarize(events_of("Ben approve A, Ana edit A"), strict).paragraph()
+    == "Ben approved A. Ana edited A."
+}
+
 // Takes turns such as "Ana approve AB, Ben approve AC", where each letter is an object.
 fn in_turns(turns: Str) -> List<Event> {
   events_of(turns)
