@@ -39,6 +39,7 @@ pub fn split_off_told(
   all = replace(edit sentences, [])
   var told = List<Sentence>()
   for index, sentence in take all {
+    // Each sentence so far has gone to just one of the two lists.
     invariant told == picked(old sentences, chosen, index, true)
     invariant sentences == picked(old sentences, chosen, index, false)
 
@@ -112,6 +113,7 @@ fn find_needed(
   found.add(start)
   if room == 0 { return (found, false) }
   while waiting.pop() is some(index) {
+    // Each sentence that's found is still waiting, or all that it directly needs is found or told.
     invariant are_reached_from(start, found, needs, told) and found.size <= room
     invariant every each in waiting { found.has(each) }
     invariant every each in found { waiting.has(each) or are_among(needs[each], found, told) }

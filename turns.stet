@@ -62,8 +62,6 @@ fn broken_up(turns: [List<Size>], groups: [List<Size>], timeline: Timeline) -> L
   group_of = labels_for(groups, timeline.next.size)
   var broken = List<List<Size>>()
   for linked in overlapping(turns, timeline) {
-    invariant are_positions(broken, timeline.next.size)
-
     spread_over = Set.of(linked.flat_map(turn => turn.map(position => group_of[position])))
     if spread_over.size > linked.size { broken.extend(linked) }
   }
@@ -79,7 +77,6 @@ fn turns_in(is_wanted: [Bool], timeline: Timeline, events: [Event]) -> List<List
 
   var turns = List<List<Size>>(), open = Map<(Str, Str), Deque<Size>>()
   for position, event in events {
-    invariant are_positions(turns, events.size)
     invariant every _, turn in open {
       every each in turn.items() { each < events.size }
     }
@@ -164,7 +161,6 @@ fn fully_merged(
   claim is_grouping(result, events, actions)
 
   loop {
-    invariant are_positions(proposed, events.size)
     decreases proposed.size
 
     groups = runs.find_groups(events, actions, labels_for(proposed, events.size))

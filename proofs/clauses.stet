@@ -330,7 +330,6 @@ proof fn joined_is_sound(
   joined_holds_together(sentence, batch, events, actions)
   joined_has_actors_of(sentence, batch, events)
   clauses_match_singles(sentence.joined, batch)
-  joined_has_events_of(sentence, batch)
   if ranking.is_sensitive(sentence, actions) { joined_is_varied(sentence.joined, batch) }
   prove rules.clauses_of(sentence) == sentence.joined
   prove every single in batch {

@@ -29,30 +29,5 @@ proof fn ranked_room_is_not_wasted(
       cannot_fit(better_news(sentence, told, actions, skipped) + [sentence], all, actions, limit)
         and cannot_fit(told + [sentence], all, actions, limit)
     }
-  } by {
-    wanted = better_news(sentence, unordered, actions, skipped) + [sentence]
-    more_cannot_fit(
-      wanted,
-      better_news(sentence, told, actions, skipped) + [sentence],
-      sorted,
-      all,
-      actions,
-      limit,
-    )
-    more_cannot_fit(wanted, told + [sentence], sorted, all, actions, limit)
   }
-}
-
-proof fn more_cannot_fit(
-  wanted: [Sentence],
-  more: [Sentence],
-  sorted: [Sentence],
-  all: [Sentence],
-  actions: Map<Text, Action>,
-  limit: Size,
-) {
-  require cannot_fit(wanted, sorted, actions, limit) and is_permutation(sorted, all)
-  require every sentence in wanted { more.has(sentence) }
-
-  claim cannot_fit(more, all, actions, limit)
 }

@@ -190,18 +190,7 @@ proof fn telling_settles(
 
   claim is_settled_from(index, told, sentences, actions, limit, reader)
 
-  prove before.size < limit
-  prove every j in told { index <= j < sentences.size }
-  prove every j in needed {
-    j == index or any i in needed { i < j and may_undo(sentences[i], sentences[j], actions) }
-  }
-
   justified_together(needed, before, told, sentences, actions, reader)
-  prove every i in 0..sentences.size {
-    if is_crowded_out(i, before, sentences, actions, limit, reader) {
-      is_crowded_out(i, told, sentences, actions, limit, reader)
-    }
-  }
 }
 
 // What the search found shows that the sentence can't fit: any choice that has it has all of those,
@@ -227,9 +216,7 @@ proof fn passing_over_settles(
   claim is_settled_from(index, told, sentences, actions, limit, reader)
 
   both = told.keys() + needed.keys()
-  prove both.all_distinct(j => j)
   pigeonhole_in_range(both, j => j, index, sentences.size)
-  prove index < sentences.size - limit
   if ranking.are_distinct(sentences) {
     prove every choice: List<Sentence> {
       if choice.has(sentences[index])
@@ -351,12 +338,6 @@ proof fn crowded_out_cannot_fit(
     actions,
     limit,
   )
-
-  wanted = ranking.better_news(all[index], told, actions, reader) + [all[index]]
-  prove wanted.has(all[index])
-  prove every j in index + 1..all.size {
-    if chosen.has(j) and not is_own(all[j], reader) { wanted.has(all[j]) }
-  }
 }
 
 proof fn split_is_fair(
