@@ -1,6 +1,10 @@
 import ./helpers { events_of, sample_actions }
 
 fn groups(text: Str, labels: [Int] = []) -> List<List<Size>> {
+  // `summarize` refuses an unknown action before it groups anything.
+  require events_of(text).all(event => sample_actions().has(event.action))
+  require labels.is_empty() or labels.size == events_of(text).size
+
   find_groups(events_of(text), sample_actions(), labels).sorted()
 }
 

@@ -1,6 +1,8 @@
 import ./helpers { events_of }
 
 fn merged(text: Str, take groups: List<List<Size>>) -> List<List<Size>> {
+  require groups.all(group => group.all(position => position < events_of(text).size))
+
   events = events_of(text)
   Timeline.of(events).merge_neighbors(groups, events).map(group => group.sorted()).sorted()
 }
