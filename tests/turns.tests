@@ -125,3 +125,70 @@ test "equal batches are still one clause" {
   expect told_in_full(in_turns("{batches}, Di approve GECA"))
     == by_person.replace("Cy", "Cy and Di")
 }
+
+// Takes each request's reviewers, as in "Ben, Ana Ben". The requests are P1, P2 and so on.
+fn queue(reviewers: Str) -> List<Event> {
+  var events = List<Event>()
+  for index, names in reviewers.split(',').list() {
+    for actor in names.words() {
+      events.push(Event { actor, action: "approve", object: "P{index + 1}" })
+    }
+  }
+
+  events
+}
+
+test "a queue of reviews is told by object" {
+  events =
+    queue("Ben, Ana Ben, Ana, Ana Ben, Ben, Ana, Ana Ben, Ben, Ana, Ana Ben, Ben, Ana, Ana Ben")
+  expect activity.summarize(events, actions).paragraph()
+    == "Ben approved P1, P5 and 2 others. Ana and Ben approved P2, P4 and 3 others. "
+      + "Ana approved P3, P6 and 2 others."
+}
+
+test "three reviewers' queue takes at most six sentences, in any order" (seed: u64) {
+  var rng = random.new(seed)
+  reviewers = List.filled_by(100, _ => {
+    var names = ["Ana", "Ben", "Cy"]
+    rng.shuffle(edit names)
+    names[..1 + rng.below(2)].join(" ")
+  })
+
+  var events = queue(reviewers.join(", "))
+  if each(false, true) { rng.shuffle(edit events) }
+  summary = activity.summarize(events, actions, Options { max_sentences: events.size })
+  expect summary.sentences.size <= 6
+}
+
+fn rounds(count: Size) -> List<Event> {
+  var events = List<Event>()
+  for n in 1..=count {
+    events.append(
+      events_of("Ana approve A{n}, Ana approve B{n}, Ben approve B{n}, Ben approve C{n}")
+    )
+  }
+
+  events
+}
+
+const ten_rounds = "Ana approved A1, A2 and 8 others. Ana and Ben approved B1, B2 and 8 others. "
+  + "Ben approved C1, C2 and 8 others."
+
+test "one round of overlapping turns is told by turn, and more are told by object" {
+  expect told_in_full(rounds(1)) == "Ana approved A1 and B1. Ben approved B1 and C1."
+  expect told_in_full(rounds(2))
+    == "Ana approved A1 and A2. Ana and Ben approved B1 and B2. Ben approved C1 and C2."
+  expect activity.summarize(rounds(10), actions).paragraph() == ten_rounds
+}
+
+test "a tie is told by object" {
+  expect told_in_full(in_turns("Ana approve AB, Ben approve BC, Ana approve D, Ben approve D"))
+    == "Ana approved A. Ana and Ben approved B and D. Ben approved C."
+}
+
+test "each linked set is judged by itself" {
+  events = rounds(10) + in_turns("Cy approve DEFG, Di approve DEHI, Eli approve DFHJ")
+  expect activity.summarize(events, actions, Options { max_sentences: 6 }).paragraph()
+    == "{ten_rounds} Cy approved D, E and 2 others. Di approved D, E and 2 others. "
+      + "Eli approved D, F and 2 others."
+}
