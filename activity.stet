@@ -12,9 +12,11 @@ import ./blocks
 import ./english
 import ./groups { is_ascending, is_complete, is_sensitive_at, is_unbroken, times_in }
 import ./joining
+import ./linking
 import ./phrases
 import ./ranking
 import ./rules
+import ./runs
 import ./turns
 
 // Somebody did something to something. All three are ids, which are compared exactly. Actors and
@@ -157,6 +159,16 @@ pub fn summarize(
   // With room for every sentence, the clauses are the ones that were found, whatever the options.
   claim if succeeds and result.closing_count is none {
     are_clauses_of(find_clauses(events, actions), result.sentences)
+  }
+
+  // Linked events never take more clauses than they would by object, and a tie is told by object.
+  claim if succeeds and result.closing_count is none {
+    linking.only_regroups_to_save(
+      rules.groups_told(result.sentences),
+      runs.find_groups(events, actions),
+      events,
+      actions,
+    )
   }
 
   claim if succeeds {

@@ -139,6 +139,11 @@ pub spec fn times_given(sentences: [Sentence], clause: Clause) -> Int {
   sentences.sum(sentence => clauses_of(sentence).count_of(clause))
 }
 
+// The events of each clause that the sentences tell.
+pub spec fn groups_told(sentences: [Sentence]) -> [List<Size>] {
+  sentences.flat_map(sentence => clauses_of(sentence)).map(clause => clause.events)
+}
+
 // The sentences and the closing count have each event exactly once, and nothing else.
 pub spec fn covers_each_once(summary: Summary, event_count: Int) -> Bool {
   is_permutation(

@@ -386,3 +386,104 @@ test "the other rules hold if documents are edited between the turns" (seed: u64
 
   expect_rules_hold(events, events.size)
 }
+
+fn are_linked(a: Event, b: Event) -> Bool {
+  a.object == b.object or (a.actor == b.actor and a.action == b.action)
+}
+
+// Returns the positions of each linked set's events, in rising order.
+fn linked_sets(events: [Event]) -> List<List<Size>> {
+  var sets = List<List<Size>>()
+  for position, event in events {
+    if not is_sensitive(event.action) { continue }
+    touched = sets.filter(set => set.any(other => are_linked(events[other], event)))
+    sets.retain(set => not touched.has(set))
+    sets.push(touched.flat_map(set => set).sorted() + [position])
+  }
+
+  sets
+}
+
+// Returns the events of each clause that tells any of the linked ones, given room for all.
+fn clauses_for(linked: [Size], events: [Event]) -> List<List<Size>> {
+  summary = summarize(events, sample_actions(), Options { max_sentences: events.size })
+  summary.sentences
+    .map(sentence => sentence.events)
+    .filter(clause => clause.any(position => linked.has(position)))
+    .sorted()
+}
+
+// Rule 13. A new turn starts wherever a linked set's person or action changes.
+fn expect_a_clause_a_linked_turn(events: [Event]) {
+  for linked in linked_sets(events) {
+    own = linked.map(position => events[position])
+    if events.count(event => own.any(each => each.object == event.object)) > own.size { continue }
+    turns = own.chunks_by(event => (event.actor, event.action)).size
+    expect clauses_for(linked, events).size <= turns
+  }
+}
+
+// Two teams take several rounds of turns, on new things each time. A few stray events may link the
+// teams, or edit their things.
+fn random_rounds(edit rng: random.Rng) -> List<Event> {
+  var events = List<Event>()
+  for round in 0..2 + rng.below(4) {
+    people: List<Text> = if rng.below(3) == 0 { ["di", "eli"] } else { team }
+    more = random_turns(people, "round{round}_", edit rng).flat_map(turn => turn)
+    events = if rng.below(3) == 0 { mixed(events, more, edit rng) } else { events + more }
+  }
+
+  strays = List.filled_by(rng.below(3), _ => Event {
+    actor: "di",
+    action: if rng.below(2) == 0 { "close" } else { "edit" },
+    object: events[rng.below(events.size)].object,
+  })
+
+  mixed(events, strays, edit rng)
+}
+
+test "a whole linked set takes no more clauses than it has turns" (seed: u64) {
+  var rng = random.new(seed)
+  events = random_rounds(edit rng)
+  expect_a_clause_a_linked_turn(events)
+  expect_rules_hold(events, events.size)
+}
+
+test "that holds for every history of six closings by two people among three things" {
+  for history in 0..6.pow(6) {
+    expect_a_clause_a_linked_turn(List.filled_by(6, at => {
+      kind = history / 6.pow(at) % 6
+      event_for(Who.all[kind / 3], :close, What.all[kind % 3])
+    }))
+  }
+}
+
+test "a linked set is told the same whatever happens to other objects" (seed: u64) {
+  var rng = random.new(seed)
+  events = random_rounds(edit rng)
+  for linked in linked_sets(events) {
+    objects = linked.map(position => events[position].object)
+    alone = events.map(event => {
+      if objects.has(event.object) { event } else { event_for(:di, :like, :notes) }
+    })
+
+    expect clauses_for(linked, events) == clauses_for(linked, alone)
+  }
+}
+
+// With one action and no repeats, grouping by object makes a clause for each mix of people.
+test "a linked set takes a clause for each mix of people, unless it takes fewer" (seed: u64) {
+  var rng = random.new(seed)
+  events = Set.of(random_rounds(edit rng).map(event => Event { ..event, action: "close" })).keys()
+  for linked in linked_sets(events) {
+    by_object = linked.group_by(position => {
+      events
+        .filter(event => event.object == events[position].object)
+        .map(event => event.actor)
+        .sorted()
+    })
+
+    clauses = clauses_for(linked, events)
+    expect clauses.size < by_object.size or clauses == by_object.values()
+  }
+}
