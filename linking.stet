@@ -3,6 +3,7 @@
 
 import ./activity { Action, Event }
 import ./groups { is_sensitive_at }
+import ./union_find { UnionFind }
 
 pub spec fn are_linked(a: Size, b: Size, events: [Event], actions: Map<Text, Action>) -> Bool {
   is_sensitive_at(a, events, actions)
@@ -37,4 +38,22 @@ pub spec fn only_regroups_to_save(
         or is_permutation(groups_of(linked, groups), groups_of(linked, by_object))
     }
   }
+}
+
+// Returns, for each event, the position of the first in its linked set. An event that isn't
+// order-sensitive gets its own position.
+fn find_sets(events: [Event], actions: Map<Text, Action>) -> List<Size> {
+  proved require every event in events { actions.has(event.action) }
+
+  var sets = UnionFind.new(events.size)
+  var first_on = Map<Str, Size>(), first_by = Map<(Str, Str), Size>()
+  for position, event in events {
+    if not actions[event.action].is_order_sensitive { continue }
+    sets.union(position, first_on.get_or_insert(event.object, position))
+    sets.union(position, first_by.get_or_insert((event.actor, event.action), position))
+  }
+
+  var set_of = List<Size>()
+  for position in 0..events.size { set_of.push(sets.find(position)) }
+  set_of
 }
