@@ -1,11 +1,9 @@
 # Notes
 
-## Open questions
-- **If somebody does their turn's action to another object too, is that "another object" or part of their batch?** Rule 13 can't hold on both readings. Take "Ana closes A, Ana closes B, Ben reopens B, Ana closes C". If C is the other object, A and B have to share a clause. If B is, A and C do. Rule 4 forbids all three together. So we take such an object as part of the batch, and what's done to it counts as turns too. But if it also has an event that isn't order-sensitive, as in "Eli edited Z", it's another object, and never breaks up batches that overlap. A batch that overlaps no other isn't taken as people taking turns, so such an object can still split it.
-- **Should rule 13 hold even where it makes more clauses in all?** Ana approves A and B, and Ben approves B and C. If they do the same with new objects ten times, three clauses could tell it all. But each round's objects would then be in three clauses for two turns, "whatever happens to other objects". We keep the rule, and give twenty.
-
 ## Rules that must always hold
 A clause tells one action, and a sentence is one clause or several with the same actors. A sentence is my own if I, the reader, am its only actor. A sentence needs every later sentence that rule 7 requires with it.
+
+Order-sensitive events are linked if they share an object, or both their person and their action, or if a chain of such links connects them. "By object" means that an object's consecutive events with one action go together, and so do objects with the same people, as far as rules 4 and 11 allow.
 
 1. A sentence never puts a verb with an object unless each of its actors did that action to that object, even where two lists read alike.
 2. Nothing is lost or told twice: each event is in exactly one clause of one sentence, or in the closing count.
@@ -19,15 +17,16 @@ A clause tells one action, and a sentence is one clause or several with the same
 10. Whatever I'm told about other people without skipping my own sentences, I'm still told with it.
 11. No order-sensitive clause holds two of one person's events on an object with another person's event on it between them.
 12. Somebody else's sentence is never only counted if it, and the sentences that it needs, would fit in the unused room.
-13. Where people take turns, each doing one order-sensitive action to a batch of objects, and nothing else happens to those objects, it takes no more clauses than there were turns, whatever happens meanwhile to other objects.
+13. Where a whole linked set is people taking turns, and nothing else happens to its objects, it takes no more clauses than there were turns, whatever happens meanwhile to other objects. Among the set's events, a new turn starts wherever the person or the action changes.
 14. Two clauses that could be one are one.
+15. Linked events never take more clauses than they would by object. A linked set that takes as many is told all by object.
 
 ## Other rules
 - Importance outranks time. If closing matters more than reopening, a later reopening is told after every closing, or only counted.
 - Between actions of equal importance, order-sensitive sentences come first, so an edit and then a deletion read "Ben deleted A. Ana edited A." The others follow by how many combinations of actor and object their clauses tell in all, which repeats don't add to.
 - Of sentences that still tie, those whose last events are newest are kept. They're told oldest first by their first events.
-- Order-sensitive events are grouped by object. Where rule 11 splits such a clause, the repeat starts the new one: "Ana and Ben claimed A. Ana claimed A."
-- Where that spreads overlapping turns over more clauses than there were turns, each turn is a clause instead, and those are then merged as rule 14 requires. So a repeat whose first event is told with its batch may share a clause with the person in between.
+- Order-sensitive events are first grouped by object. Where rule 11 splits such a clause, the repeat starts the new one: "Ana and Ben claimed A. Ana claimed A."
+- Where that spreads overlapping turns over more clauses than there were turns, each of those turns is tried as a clause instead, and clauses are then merged as rule 14 requires. A linked set keeps all of those changes if it then takes fewer clauses, and otherwise none. So a repeat whose first event is told with its batch may share a clause with the person in between.
 - Clauses may join if they have the same actors, by id and in any order, and equally important actions. An order-sensitive clause joins only other order-sensitive ones with the same objects, and only as rule 4 allows. A sentence never gives one action twice in a row.
 - Clauses are taken in the order that they'd be told without joining, with room for all. Each goes into the first sentence so far that has room and that it may join, or else starts a new one.
 - Joining comes before choosing what fits. The limit on sentences counts joined ones, and each is told whole or counted whole.

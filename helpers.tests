@@ -1,4 +1,5 @@
 import ./activity { Action, Event, Wording }
+import ./runs
 
 // Reads events such as "Ana edit plan, Ben edit budget".
 pub fn events_of(text: Str) -> List<Event> {
@@ -19,4 +20,11 @@ pub fn sample_actions() -> Map<Text, Action> {
     ("close", Action { verb: verb("closed"), is_order_sensitive: true }),
     ("reopen", Action { verb: verb("reopened"), is_order_sensitive: true }),
   ])
+}
+
+pub fn groups_by_object(events: [Event]) -> List<List<Size>> {
+  // `summarize` refuses an unknown action before it groups anything.
+  require events.all(event => sample_actions().has(event.action))
+
+  runs.find_groups(events, sample_actions())
 }

@@ -3,6 +3,7 @@
 
 import ./activity { Action, Event }
 import ./groups { is_sensitive_at }
+import ./turns { is_grouping }
 import ./union_find { UnionFind }
 
 pub spec fn are_linked(a: Size, b: Size, events: [Event], actions: Map<Text, Action>) -> Bool {
@@ -38,6 +39,34 @@ pub spec fn only_regroups_to_save(
         or is_permutation(groups_of(linked, groups), groups_of(linked, by_object))
     }
   }
+}
+
+// Takes each linked set's groups from `proposed` if that has fewer, and otherwise from `by_object`.
+pub fn choose(
+  take by_object: List<List<Size>>,
+  take proposed: List<List<Size>>,
+  events: [Event],
+  actions: Map<Text, Action>,
+) -> List<List<Size>> {
+  proved require every event in events { actions.has(event.action) }
+  proved require is_grouping(by_object, events, actions) and is_grouping(proposed, events, actions)
+  claim is_grouping(result, events, actions)
+  claim only_regroups_to_save(result, old by_object, events, actions)
+
+  set_of = find_sets(events, actions)
+  before = count_by_set(by_object, set_of)
+  after = count_by_set(proposed, set_of)
+  saves = set_of.map(set => after[set] < before[set])
+  by_object.retain(group => not saves[group[0]])
+  proposed.retain(group => saves[group[0]])
+  by_object + proposed
+}
+
+// Returns how many groups each set has.
+fn count_by_set(groups: [List<Size>], set_of: [Size]) -> List<Int> {
+  var counts = List.filled(set_of.size, 0)
+  for group in groups { counts[set_of[group[0]]] += 1 }
+  counts
 }
 
 // Returns, for each event, the position of the first in its linked set. An event that isn't

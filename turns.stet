@@ -1,14 +1,15 @@
 // Groups the events of order-sensitive actions, so that people's batches don't fall to pieces.
 //
 // runs.stet groups them by object, which makes a clause for each mix of people. Where that takes
-// more clauses than those people took turns, this groups by turn instead. A turn is one person's
-// events with one action, during which nothing else happens to their objects.
+// more clauses than those people took turns, this tries grouping by turn instead. A turn is one
+// person's events with one action, during which nothing else happens to their objects.
 //
 // This only proposes groups, and runs.stet makes them. So a mistake here can't make a clause
 // untrue.
 
 import ./activity { Action, Event }
 import ./groups { are_positions, is_sensitive_at, times_in }
+import ./linking
 import ./runs
 import ./timeline { Timeline }
 
@@ -17,6 +18,7 @@ import ./timeline { Timeline }
 pub fn find_groups(events: [Event], actions: Map<Text, Action>) -> List<List<Size>> {
   proved require every event in events { actions.has(event.action) }
   claim is_grouping(result, events, actions)
+  claim linking.only_regroups_to_save(result, runs.find_groups(events, actions), events, actions)
 
   groups = runs.find_groups(events, actions)
   if groups.size <= 2 { return groups }  // That's no more than the fewest turns that can overlap.
@@ -39,11 +41,11 @@ pub fn find_groups(events: [Event], actions: Map<Text, Action>) -> List<List<Siz
     proposed.append(broken_up(turns_in(is_quiet, timeline, events), proposed, timeline))
   }
 
-  if proposed.size == groups.size {
-    groups
-  } else {
-    fully_merged(proposed, timeline, events, actions)
-  }
+  if proposed.size == groups.size { return groups }
+
+  // The groups that turns were taken from may have other events too, and then they stay. So only a
+  // whole linked set shows whether anything was saved.
+  linking.choose(groups, fully_merged(proposed, timeline, events, actions), events, actions)
 }
 
 // Each group can be told, and each order-sensitive event is in exactly one.

@@ -1,9 +1,9 @@
 // Judges summaries by the rules in NOTES.md, in the plainest way. It shares no code with the
-// package.
+// package, apart from asking runs.stet what "by object" gives.
 
 import activity { Event, Options, Sentence, Summary, Wording, summarize }
 import random
-import ../helpers { sample_actions }
+import ../helpers { groups_by_object, sample_actions }
 
 // With few of each, generated events often overlap. Ana is both an actor and an object.
 type Who = ana | ben | cy | di
@@ -327,13 +327,21 @@ fn mixed(a: [Event], b: [Event], edit rng: random.Rng) -> List<Event> {
   events
 }
 
-// The turns are taken on documents, and whatever happens meanwhile is to something else.
+// The turns are taken on documents, and whatever happens meanwhile is to something else. They only
+// take more clauses if they're linked to that, and the whole linked set is told by object.
 fn expect_a_clause_a_turn(turns: [List<Event>], meanwhile: [Event], edit rng: random.Rng) {
   events = mixed(turns.flat_map(turn => turn), meanwhile, edit rng)
   expect_rules_hold(events, events.size)
+  expect_a_clause_a_linked_turn(events)
   summary = summarize(events, sample_actions(), Options { max_sentences: events.size })
-  expect summary.sentences.count(each => each.objects.any(id => id.starts_with("document")))
-    <= turns.size
+  count = summary.sentences.count(each => each.objects.any(id => id.starts_with("document")))
+  if count <= turns.size { return }
+
+  by_object = groups_by_object(events)
+  expect linked_sets(events).any(linked => {
+    0 < linked.count(position => events[position].object.starts_with("document")) < linked.size
+      and clauses_for(linked, events).all(clause => by_object.has(clause))
+  })
 }
 
 const team: List<Text> = ["ana", "ben", "cy"]
@@ -352,15 +360,15 @@ test "that holds whatever other people do to other things, in turns or not" (see
   expect_a_clause_a_turn(random_turns(team, "document", edit rng), meanwhile, edit rng)
 }
 
-test "it holds if the same people do the same to other things, once to each" (seed: u64) {
+test "it holds, or all goes by object, if the same people do the same to other things" (seed: u64) {
   var rng = random.new(seed)
   var meanwhile = random_turns(team, "ticket", edit rng).flat_map(turn => turn)
   for index, edit event in meanwhile { event.object = "ticket{index}" }
   expect_a_clause_a_turn(random_turns(team, "document", edit rng), meanwhile, edit rng)
 }
 
-// NOTES.md says why these batches all overlap, and the other things are all edited.
-test "it holds if the same people do anything to other things that are also edited" (seed: u64) {
+// These batches all overlap, since one that overlaps no other is always told by object.
+test "the same goes if they do anything to other things that are also edited" (seed: u64) {
   var rng = random.new(seed)
   var turns = random_turns(team, "document", edit rng)
   for index, edit turn in turns {
