@@ -231,6 +231,13 @@ pub fn summarize(
   proof spare_room_is_fair(all, left_out, summary, events, actions, skipped)
   proof clauses_keep_time_order(all, events, actions, options)
   proof clauses_are_kept(find_clauses(events, actions), all, summary.sentences, left_out)
+  proof told_groups_only_save(
+    find_clauses(events, actions),
+    summary.sentences,
+    runs.find_groups(events, actions),
+    events,
+    actions,
+  )
   summary
 }
 
@@ -312,13 +319,24 @@ fn find_clauses(events: [Event], actions: Map<Text, Action>) -> List<Clause> {
     times_in_clauses(result, position) == Int(position < events.size)
   }
 
-  find_groups(events, actions).map(group => clause_for(group, events))
+  claim linking.only_regroups_to_save(
+    result.map(clause => clause.events),
+    runs.find_groups(events, actions),
+    events,
+    actions,
+  )
+
+  groups = find_groups(events, actions)
+  clauses = groups.map(group => clause_for(group, events))
+  prove clauses.map(clause => clause.events) == groups
+  clauses
 }
 
 fn find_groups(events: [Event], actions: Map<Text, Action>) -> List<List<Size>> {
   proved require every event in events { actions.has(event.action) }
   claim every group in result { can_be_told(group, events, actions) }
   claim every position: Size { times_in(result, position) == Int(position < events.size) }
+  claim linking.only_regroups_to_save(result, runs.find_groups(events, actions), events, actions)
 
   var unordered = List<Size>()
   for position, event in events {
@@ -330,7 +348,16 @@ fn find_groups(events: [Event], actions: Map<Text, Action>) -> List<List<Size>> 
     if not actions[event.action].is_order_sensitive { unordered.push(position) }
   }
 
-  turns.find_groups(events, actions) + blocks.find_groups(events, unordered)
+  changes = turns.find_groups(events, actions)
+  others = blocks.find_groups(events, unordered)
+  proof linking.others_are_not_linked(
+    changes,
+    others,
+    runs.find_groups(events, actions),
+    events,
+    actions,
+  )
+  changes + others
 }
 
 fn clause_for(group: [Size], events: [Event]) -> Clause {

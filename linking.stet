@@ -1,8 +1,10 @@
 // Order-sensitive events are linked if they share an object, or both their person and their action,
 // or if a chain of such links connects them. No clause has events of two linked sets.
 
+part proofs/linking
+
 import ./activity { Action, Event }
-import ./groups { is_sensitive_at }
+import ./groups { is_sensitive_at, times_in }
 import ./turns { is_grouping }
 import ./union_find { UnionFind }
 
@@ -26,6 +28,10 @@ pub spec fn groups_of(linked: [Size], groups: [List<Size>]) -> [List<Size>] {
   groups.filter(group => group.size > 0 and linked.has(group[0]))
 }
 
+pub spec fn is_fewer_or_same(groups: [List<Size>], others: [List<Size>]) -> Bool {
+  groups.size < others.size or is_permutation(groups, others)
+}
+
 // Each linked set is in fewer groups than it is by object, or else in just the same ones.
 pub spec fn only_regroups_to_save(
   groups: [List<Size>],
@@ -35,8 +41,7 @@ pub spec fn only_regroups_to_save(
 ) -> Bool {
   every linked: List<Size> {
     if is_whole(linked, events, actions) {
-      groups_of(linked, groups).size < groups_of(linked, by_object).size
-        or is_permutation(groups_of(linked, groups), groups_of(linked, by_object))
+      is_fewer_or_same(groups_of(linked, groups), groups_of(linked, by_object))
     }
   }
 }
@@ -57,15 +62,33 @@ pub fn choose(
   before = count_by_set(by_object, set_of)
   after = count_by_set(proposed, set_of)
   saves = set_of.map(set => after[set] < before[set])
+  proof groups_stay_in_sets(by_object, set_of, events, actions)
+  proof groups_stay_in_sets(proposed, set_of, events, actions)
+  proof mix_is_grouping(by_object, proposed, saves, set_of, events, actions)
+  proof mix_only_saves(by_object, proposed, saves, set_of, events, actions)
   by_object.retain(group => not saves[group[0]])
   proposed.retain(group => saves[group[0]])
+  prove by_object == picked(old by_object, saves, false)
+  prove proposed == picked(old proposed, saves, true)
   by_object + proposed
 }
 
 // Returns how many groups each set has.
 fn count_by_set(groups: [List<Size>], set_of: [Size]) -> List<Int> {
+  proved require every group in groups { group.size > 0 and group[0] < set_of.size }
+  proved require every set in set_of { set < set_of.size }
+  claim result.size == set_of.size
+  claim every set, count in result { count == count_in_set(groups, set_of, set) }
+
   var counts = List.filled(set_of.size, 0)
-  for group in groups { counts[set_of[group[0]]] += 1 }
+  for done, group in groups {
+    invariant every set, count in counts {
+      count == count_in_set(groups[..done], set_of, set) and count <= done
+    }
+
+    counts[set_of[group[0]]] += 1
+  }
+
   counts
 }
 
@@ -73,16 +96,39 @@ fn count_by_set(groups: [List<Size>], set_of: [Size]) -> List<Int> {
 // order-sensitive gets its own position.
 fn find_sets(events: [Event], actions: Map<Text, Action>) -> List<Size> {
   proved require every event in events { actions.has(event.action) }
+  claim are_sets(result, events, actions)
 
   var sets = UnionFind.new(events.size)
   var first_on = Map<Str, Size>(), first_by = Map<(Str, Str), Size>()
   for position, event in events {
+    invariant sets.roots.size == events.size and only_follows_links(sets.roots, events, actions)
+    invariant every object, first in first_on {
+      is_sensitive_at(first, events, actions) and events[first].object == object
+    }
+
+    invariant every key, first in first_by {
+      is_sensitive_at(first, events, actions)
+        and events[first].actor == key.0
+        and events[first].action == key.1
+    }
+
+    invariant every done in 0..position {
+      if is_sensitive_at(done, events, actions) {
+        first_on.get(events[done].object) is some(first) and sets.roots[first] == sets.roots[done]
+      }
+    }
+
+    invariant every done in 0..position {
+      if is_sensitive_at(done, events, actions) {
+        first_by.get((events[done].actor, events[done].action)) is some(first)
+          and sets.roots[first] == sets.roots[done]
+      }
+    }
+
     if not actions[event.action].is_order_sensitive { continue }
     sets.union(position, first_on.get_or_insert(event.object, position))
     sets.union(position, first_by.get_or_insert((event.actor, event.action), position))
   }
 
-  var set_of = List<Size>()
-  for position in 0..events.size { set_of.push(sets.find(position)) }
-  set_of
+  sets.all_roots()
 }

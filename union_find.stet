@@ -21,8 +21,22 @@ pub fn UnionFind.new(size: Size) -> UnionFind {
   UnionFind { roots: proof_only(parents), parents }
 }
 
+// Returns the root of each number's set.
+pub fn UnionFind.all_roots(self) -> List<Size> {
+  claim result == @roots
+
+  var found = List<Size>()
+  for number, parent in @parents {
+    invariant found == @roots[..number]
+
+    found.push(if parent == number { number } else { found[parent] })
+  }
+
+  found
+}
+
 // Returns the root of a number's set, and halves the path to it.
-pub fn UnionFind.find(edit self, number: Size) -> Size {
+fn UnionFind.find(edit self, number: Size) -> Size {
   proved require number < @roots.size
   claim @roots == old @roots
   claim result == @roots[number] and result <= number and @parents[result] == result

@@ -460,3 +460,47 @@ proof fn clauses_keep_time_order(
     sentence_keeps_time_order(sentence, events, actions)
   }
 }
+
+proof fn given_clauses_add_up(sentences: [Sentence], clause: Clause) {
+  claim sentences.flat_map(sentence => rules.clauses_of(sentence)).count_of(clause)
+    == rules.times_given(sentences, clause)
+
+  if sentences.size > 0 {
+    given_clauses_add_up(sentences[..sentences.size - 1], clause)
+  }
+}
+
+proof fn told_groups_only_save(
+  found: [Clause],
+  told: [Sentence],
+  by_object: [List<Size>],
+  events: [Event],
+  actions: Map<Text, Action>,
+) {
+  require linking.only_regroups_to_save(
+    found.map(clause => clause.events),
+    by_object,
+    events,
+    actions,
+  )
+
+  claim if are_clauses_of(found, told) {
+    linking.only_regroups_to_save(rules.groups_told(told), by_object, events, actions)
+  }
+
+  if are_clauses_of(found, told) {
+    given = told.flat_map(sentence => rules.clauses_of(sentence))
+    prove every clause: Clause { given.count_of(clause) == rules.times_given(told, clause) } by {
+      given_clauses_add_up(told, clause)
+    }
+
+    prove is_permutation(given, found)
+    linking.order_is_ignored(
+      found.map(clause => clause.events),
+      rules.groups_told(told),
+      by_object,
+      events,
+      actions,
+    )
+  }
+}
