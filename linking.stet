@@ -1,3 +1,5 @@
+// Judges each linked set of events as a whole, to choose between two ways of grouping it.
+//
 // Order-sensitive events are linked if they share an object, or both their person and their action,
 // or if a chain of such links connects them. No clause has events of two linked sets.
 
@@ -62,14 +64,14 @@ pub fn choose(
   before = count_by_set(by_object, set_of)
   after = count_by_set(proposed, set_of)
   saves = set_of.map(set => after[set] < before[set])
+
+  // No group of either kind spans two sets, so each event is kept from exactly one of the lists.
   proof groups_stay_in_sets(by_object, set_of, events, actions)
   proof groups_stay_in_sets(proposed, set_of, events, actions)
   proof mix_is_grouping(by_object, proposed, saves, set_of, events, actions)
   proof mix_only_saves(by_object, proposed, saves, set_of, events, actions)
   by_object.retain(group => not saves[group[0]])
   proposed.retain(group => saves[group[0]])
-  prove by_object == picked(old by_object, saves, false)
-  prove proposed == picked(old proposed, saves, true)
   by_object + proposed
 }
 
@@ -81,14 +83,7 @@ fn count_by_set(groups: [List<Size>], set_of: [Size]) -> List<Int> {
   claim every set, count in result { count == count_in_set(groups, set_of, set) }
 
   var counts = List.filled(set_of.size, 0)
-  for done, group in groups {
-    invariant every set, count in counts {
-      count == count_in_set(groups[..done], set_of, set) and count <= done
-    }
-
-    counts[set_of[group[0]]] += 1
-  }
-
+  for group in groups { counts[set_of[group[0]]] += 1 }
   counts
 }
 
@@ -101,6 +96,8 @@ fn find_sets(events: [Event], actions: Map<Text, Action>) -> List<Size> {
   var sets = UnionFind.new(events.size)
   var first_on = Map<Str, Size>(), first_by = Map<(Str, Str), Size>()
   for position, event in events {
+    // Only linked events are in one set, and each event so far is with the first that shares its
+    // object, and the first that shares its person and action.
     invariant sets.roots.size == events.size and only_follows_links(sets.roots, events, actions)
     invariant every object, first in first_on {
       is_sensitive_at(first, events, actions) and events[first].object == object

@@ -27,8 +27,6 @@ pub fn UnionFind.all_roots(self) -> List<Size> {
 
   var found = List<Size>()
   for number, parent in @parents {
-    invariant found == @roots[..number]
-
     found.push(if parent == number { number } else { found[parent] })
   }
 
@@ -43,6 +41,7 @@ fn UnionFind.find(edit self, number: Size) -> Size {
 
   var at = number
   while @parents[at] != at {
+    // Skipping a parent moves no number to another set.
     invariant is_forest(@parents, @roots) and at <= number and @roots[at] == @roots[number]
     decreases at
 

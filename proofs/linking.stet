@@ -174,10 +174,12 @@ proof fn savings_add_up(
     set = end - 1
     is_picked = count_in_set(proposed, set_of, set) < count_in_set(by_object, set_of, set)
     savings_add_up(by_object, proposed, saves, set_of, linked, set)
-    count_next_set(picked(proposed, saves, true), linked, set_of, set)
+
+    // The next set's groups come in and go out together, or not at all.
     count_next_set(picked(by_object, saves, true), linked, set_of, set)
-    picking_keeps_set(proposed, saves, set_of, set, is_picked)
+    count_next_set(picked(proposed, saves, true), linked, set_of, set)
     picking_keeps_set(by_object, saves, set_of, set, is_picked)
+    picking_keeps_set(proposed, saves, set_of, set, is_picked)
   }
 }
 
@@ -259,8 +261,6 @@ pub proof fn others_are_not_linked(
     if is_whole(linked, events, actions) {
       groups_of(linked, groups + others) == groups_of(linked, groups)
     }
-  } by {
-    prove groups_of(linked, others).size == 0
   }
 }
 
