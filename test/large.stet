@@ -46,6 +46,37 @@ fn overlapping_batches(people: Size, crowd: Size) -> List<Event> {
   events
 }
 
+// One or two of three people close each object in turn.
+fn queue() -> List<Event> {
+  var rng = random.new(1), events = List<Event>()
+  for object in 0..2 * count / 3 {
+    actor = rng.below(3)
+    events.push(event(actor, "close", object))
+    if rng.below(2) == 0 { events.push(event((actor + 1) % 3, "close", object)) }
+  }
+
+  events
+}
+
+// In each round, a new person closes two objects, and another closes the second and a third. If
+// they're chained, they then link each round to the one before, last first, and the person at the
+// far end of that chain keeps acting.
+fn rounds(is_chained: Bool) -> List<Event> {
+  var events = List<Event>()
+  for n in 0..count / 4 {
+    for step in 0..4 {
+      events.push(event(2 * n + step / 2, "close", 3 * n + (step + 1) / 2))
+    }
+  }
+
+  if is_chained {
+    for n in reverse 1..count / 4 { events.push(event(2 * n, "close", 3 * n - 1)) }
+    events.append(List.filled(count / 4, events[count - 1]))
+  }
+
+  events
+}
+
 fn check(shape: Str, events: [Event], expected_sentences: Size? = none) {
   actions: Map<Text, Action> =
     Map.of_pairs([("like", action("liked", false)), ("close", action("closed", true))])
@@ -85,4 +116,7 @@ fn main() {
   check("overlapping runs", overlapping_runs(), count / 3 + 1)
   check("overlapping batches", overlapping_batches(8, 0), 8)
   check("overlapping batches, and then a crowd", overlapping_batches(20, 9000), 21)
+  check("a queue", queue(), 6)
+  check("many linked sets", rounds(false), count / 2)
+  check("a long chain of links", rounds(true))
 }
