@@ -100,7 +100,11 @@ A `Summary` has `sentences`, an optional `closing_count`, and `paragraph()` to j
 
 `summarize` fails with `:unknown_action(id)` if an action has no wording, and with `:unknown_name(id)` if `names` is given and lacks an actor or object other than the reader.
 
-The grouping is greedy. It favors large groups, but may miss the largest, and may not find the fewest sentences. Where people take turns at order-sensitive actions on overlapping batches, and nothing else happens to those objects, it takes no more clauses than there were turns: "Ana approved A and B. Ben approved B and C." NOTES.md says what counts as a batch.
+The grouping is greedy. It favors large groups, but may miss the largest, and may not find the fewest sentences.
+
+Order-sensitive events can be told by object, as in "Ana approved A. Ana and Ben approved B. Ben approved C.", or by turn, as in "Ana approved A and B. Ben approved B and C." They're *linked* if they share an object, or both their person and their action, or if a chain of such links connects them. Each linked set is judged as a whole: any of it is told by turn only if the whole set then takes fewer clauses than it would by object. In a tie, it's all told by object.
+
+Where a whole linked set is people taking turns, and nothing else happens to its objects, it takes no more clauses than there were turns, whatever happens meanwhile to other objects. That's only promised for the whole set, so if somebody does their turn's action to another object too, that counts among their turns. It may still take more than the fewest clauses possible.
 
 100,000 events take under 0.4 s in most shapes. A million order-sensitive ones took about 2 s in eight overlapping batches, and 5 s at random. Other actions are slower where people share many objects, or many people share a few, each in a different mix. So limit how many events you pass:
 
@@ -124,6 +128,7 @@ Joining clauses took at most about twice as long as not joining them, for 200,00
 - Each event is in exactly one clause of one sentence or in the closing count, and their positions are in rising order.
 - Between the first and last events of an order-sensitive clause or sentence, every event on its objects is one of its own.
 - No order-sensitive clause has two of one person's events on an object with somebody else's on it between them, and no order-sensitive sentence gives one action twice in a row.
+- If nothing goes in the closing count, each linked set takes fewer clauses than it would by object, or else exactly the same clauses. "By object" here means whatever runs.stet gives.
 - Sentences are told by rank, with more important actions first. Within one importance, order-sensitive sentences come first, and then the others by how many combinations of actor and object they tell. Those that tie are told oldest first, by their first events.
 - A summary has at most `max_sentences` sentences, and only has a closing count if some event is left over.
 - Without skipping, sentences are only left out when there's no more room. The lowest in rank go first, and of those that tie, the ones whose last events are oldest.
@@ -136,14 +141,15 @@ Joining clauses took at most about twice as long as not joining them, for 200,00
 - The closing count's text gives the number of its `events`, and `paragraph()` is all the texts in order.
 
 **Where the proofs stop:**
-- The rules are as written in rules.stet, ranking.stet and english.stet. A mistake in one of those would be proved too, so the tests judge summaries separately.
+- The rules are as written in rules.stet, ranking.stet, linking.stet and english.stet. A mistake in one of those would be proved too, so the tests judge summaries separately.
 - A clause doesn't say who acted last, even for an order-sensitive action. If Ben claims a ticket and then the reader does, it reads "You and Ben claimed the ticket."
 - Your names and wording go into the text as they are. Someone whose name is "You" or "Ana and Ben" reads that way, so vet the names that people choose.
 - The events are taken to be oldest first, and Stet's own sorts and collections to do what they claim.
 
 **Only tested**, by examples, generated histories and exhaustive small ones:
 - That events are grouped at all. A sentence for each event would satisfy the proofs. The tests check that no two clauses could have been one. That a larger group goes before a smaller one is only tried on a few examples, and doesn't always hold.
-- That overlapping turns take no more clauses than there were turns, and that it's the repeat that starts a new clause when somebody takes something back.
+- That a linked set of people taking turns takes no more clauses than there were turns. Telling everything by object would satisfy the proofs.
+- That grouping by object puts objects with the same people together, and that it's the repeat that starts a new clause when somebody takes something back.
 - That a sentence that isn't order-sensitive never gives one action twice in a row.
 - That clauses are joined at all, and which sentence each goes into. The tests compare that with a slow model.
 - That joining doesn't change which clauses are skipped when there's room for all.
