@@ -307,6 +307,8 @@ fn Options.skipped_actor(self) -> Text? {
 // Tells every event, in no particular order.
 fn find_sentences(events: [Event], actions: Map<Text, Action>, options: Options) -> List<Sentence> {
   proved require can_tell(events, actions, options)
+  claim terminates
+  claim never panics
 
   singles = singles_for(find_clauses(events, actions), events, actions, options)
   join_clauses(singles, events, actions, options)
@@ -314,6 +316,8 @@ fn find_sentences(events: [Event], actions: Map<Text, Action>, options: Options)
 
 fn find_clauses(events: [Event], actions: Map<Text, Action>) -> List<Clause> {
   proved require every event in events { actions.has(event.action) }
+  claim terminates
+  claim never panics
   claim every clause in result { is_clause(clause, events, actions) }
   claim every position: Size {
     times_in_clauses(result, position) == Int(position < events.size)
