@@ -1,8 +1,6 @@
-import ./helpers { events_of, sample_actions, verb }
+import ./helpers { Feed, events_of, sample_actions, verb }
 
-fn told(text: Str, options: Options = Options {}) -> Text {
-  summarize(events_of(text), sample_actions(), options).paragraph()
-}
+const feed = Feed { actions: sample_actions() }
 
 test "a sentence comes with its actors, objects and events" {
   events = events_of("Ana edit budget, Cy like plan, Ben edit plan, Ben edit budget, Ana edit plan")
@@ -22,32 +20,34 @@ test "a sentence gives its clause" {
 }
 
 test "a combination that didn't happen isn't implied" {
-  expect told("Ana edit budget, Ben edit plan") == "Ana edited budget. Ben edited plan."
+  expect feed.told("Ana edit budget, Ben edit plan") == "Ana edited budget. Ben edited plan."
 }
 
 test "the verb agrees with the number of actors, and not of events" {
-  expect told("Ana like a, Ana like a, Ana like b") == "Ana likes a and b."
-  expect told("Ana like a, Ben like a, Cy like a") == "Ana, Ben and Cy like a."
+  expect feed.told("Ana like a, Ana like a, Ana like b") == "Ana likes a and b."
+  expect feed.told("Ana like a, Ben like a, Cy like a") == "Ana, Ben and Cy like a."
 }
 
 test "an action's ending follows its objects" {
-  expect told("Ana finish a, Ana finish b") == "Ana marked a and b as done."
+  expect feed.told("Ana finish a, Ana finish b") == "Ana marked a and b as done."
 }
 
 test "only an order-sensitive action is split by an event in between" {
-  expect told("Ana edit a, Cy like a, Ben edit a") == "Ana and Ben edited a. Cy likes a."
-  expect told("Ana close a, Cy like a, Ben close a") == "Ana closed a. Ben closed a. Cy likes a."
+  expect feed.told("Ana edit a, Cy like a, Ben edit a") == "Ana and Ben edited a. Cy likes a."
+  expect feed.told("Ana close a, Cy like a, Ben close a")
+    == "Ana closed a. Ben closed a. Cy likes a."
 }
 
 test "no events make no sentences" { expect summarize([], sample_actions()).paragraph() == "" }
 
 test "an action without wording is refused" {
-  expect told("Ana edit a, Ana burn a") fails :unknown_action("burn")
+  expect feed.told("Ana edit a, Ana burn a") fails :unknown_action("burn")
   expect "{Problem.unknown_action("burn")}" == "there is no wording for the action burn"
 }
 
 test "an important action comes before a larger group" {
-  expect told("Ana edit a, Ben edit a, Cy mention Di") == "Cy mentioned Di. Ana and Ben edited a."
+  expect feed.told("Ana edit a, Ben edit a, Cy mention Di")
+    == "Cy mentioned Di. Ana and Ben edited a."
 }
 
 test "importance can be any Int" {
@@ -60,7 +60,7 @@ test "importance can be any Int" {
 }
 
 test "a larger group comes first, and repeats don't make it larger" {
-  expect told("Cy edit b, Cy edit b, Cy edit b, Ana like a, Ben like a")
+  expect feed.told("Cy edit b, Cy edit b, Cy edit b, Ana like a, Ben like a")
     == "Ana and Ben like a. Cy edited b."
 }
 
@@ -68,17 +68,17 @@ test "a group's size is its combinations of actor and object" {
   pair = "Ana like a, Ben like a"
   row = "Cy edit b, Cy edit c, Cy edit d"
   grid = "Di finish e, Di finish f, Ed finish e, Ed finish f"
-  expect told("{pair}, {row}, {grid}")
+  expect feed.told("{pair}, {row}, {grid}")
     == "Di and Ed marked e and f as done. Cy edited b, c and d. Ana and Ben like a."
 }
 
 test "order-sensitive actions of equal importance are told as they happened" {
-  expect told("Ana close a, Ben reopen a, Cy reopen a, Ana close a")
+  expect feed.told("Ana close a, Ben reopen a, Cy reopen a, Ana close a")
     == "Ana closed a. Ben and Cy reopened a. Ana closed a."
 }
 
 test "the latest change isn't left out in favor of one that it undid" {
-  expect told("Ana close a, Ben close a, Cy reopen a", Options { max_sentences: 1 })
+  expect feed.told("Ana close a, Ben close a, Cy reopen a", Options { max_sentences: 1 })
     == "Cy reopened a. And 2 more updates."
 }
 
@@ -106,7 +106,7 @@ test "importance outranks the order of events, even where one undoes another" {
 }
 
 test "an order-sensitive action is told before an earlier one that isn't" {
-  expect told("Ana edit a, Ben close a") == "Ben closed a. Ana edited a."
+  expect feed.told("Ana edit a, Ben close a") == "Ben closed a. Ana edited a."
 }
 
 test "the closing count comes with its events" {
@@ -123,26 +123,27 @@ test "there is no closing count when everything fits" {
 
 test "the closing count uses the application's noun" {
   event_noun = Wording { singular: "activity", plural: "activities" }
-  expect told("Ana like a, Ben edit b", Options { max_sentences: 1, event_noun })
+  expect feed.told("Ana like a, Ben edit b", Options { max_sentences: 1, event_noun })
     == "Ben edited b. And 1 more activity."
-  expect told("Ana like a, Ben edit b", Options { max_sentences: 0, event_noun }) == "2 activities."
+  expect feed.told("Ana like a, Ben edit b", Options { max_sentences: 0, event_noun })
+    == "2 activities."
 }
 
 test "the reader is you, and comes first" {
   options = Options { reader: "Ben" }
-  expect told("Ana edit a, Ben edit a", options) == "You and Ana edited a."
-  expect told("Ana mention Cy, Ana mention Ben", options) == "Ana mentioned you and Cy."
-  expect told("Ana edit a, ben edit a", options) == "Ana and ben edited a."
+  expect feed.told("Ana edit a, Ben edit a", options) == "You and Ana edited a."
+  expect feed.told("Ana mention Cy, Ana mention Ben", options) == "Ana mentioned you and Cy."
+  expect feed.told("Ana edit a, ben edit a", options) == "Ana and ben edited a."
 }
 
 test "you takes the plural verb" {
-  expect told("Ben like a", Options { reader: "Ben" }) == "You like a."
+  expect feed.told("Ben like a", Options { reader: "Ben" }) == "You like a."
 }
 
 test "a reader who acts alone on themselves is yourself" {
   options = Options { reader: "Ben" }
-  expect told("Ben mention Ben", options) == "You mentioned yourself."
-  expect told("Ben mention Ben, Ana mention Ben", options) == "You and Ana mentioned you."
+  expect feed.told("Ben mention Ben", options) == "You mentioned yourself."
+  expect feed.told("Ben mention Ben, Ana mention Ben", options) == "You and Ana mentioned you."
 }
 
 fn with_names() -> Options {
@@ -159,27 +160,27 @@ fn with_names() -> Options {
 }
 
 test "someone with the reader's name isn't you" {
-  expect told("u2 edit d1, u1 edit d1", with_names()) == "You and Ana edited the plan."
+  expect feed.told("u2 edit d1, u1 edit d1", with_names()) == "You and Ana edited the plan."
 }
 
 test "a name is shown as it's given, even if it's You" {
-  expect told("You like a", Options { reader: "Ben" }) == "You likes a."
+  expect feed.told("You like a", Options { reader: "Ben" }) == "You likes a."
 }
 
 test "two people with one name aren't taken for one" {
-  expect told("u2 edit d1, u3 edit d2", with_names())
+  expect feed.told("u2 edit d1, u3 edit d2", with_names())
     == "Ana edited the plan. Ana edited the budget."
 }
 
 test "a missing name is refused, even if it wouldn't be shown" {
   options = Options { ..with_names(), max_sentences: 0 }
-  expect told("u9 edit d1", options) fails :unknown_name("u9")
-  expect told("u2 edit d9", options) fails :unknown_name("d9")
+  expect feed.told("u9 edit d1", options) fails :unknown_name("u9")
+  expect feed.told("u2 edit d9", options) fails :unknown_name("d9")
   expect "{Problem.unknown_name("u9")}" == "there is no name for u9"
 }
 
 test "the reader needs no name" {
-  expect told("u9 edit d1", Options { ..with_names(), reader: "u9" }) == "You edited the plan."
+  expect feed.told("u9 edit d1", Options { ..with_names(), reader: "u9" }) == "You edited the plan."
 }
 
 test "a long list is cut short, and the sentence still has every id" {
@@ -190,12 +191,12 @@ test "a long list is cut short, and the sentence still has every id" {
 }
 
 test "the action says what its other objects are called" {
-  expect told("Ana edit a, Ana edit b, Ana edit c", Options { max_names: 2 })
+  expect feed.told("Ana edit a, Ana edit b, Ana edit c", Options { max_names: 2 })
     == "Ana edited a and 2 other documents."
 }
 
 test "the reader is never one of the others" {
-  expect told("Ana like a, Ben like a, Cy like a", Options { reader: "Cy", max_names: 2 })
+  expect feed.told("Ana like a, Ben like a, Cy like a", Options { reader: "Cy", max_names: 2 })
     == "You and 2 others like a."
 }
 

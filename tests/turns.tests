@@ -1,56 +1,43 @@
 // Examples of people taking turns at order-sensitive actions.
 
-import activity { Action, Event, Options, Summary }
+import activity { Event, Options }
 import random
-import ../helpers { events_of, verb }
+import ../helpers { Feed, events_of }
 
-const actions: Map<Text, Action> = Map.of_pairs([
-  ("edit", Action { verb: verb("edited") }),
-  ("approve", Action { verb: verb("approved"), is_order_sensitive: true }),
-  ("claim", Action { verb: verb("claimed"), is_order_sensitive: true }),
-  ("close", Action { verb: verb("closed"), is_order_sensitive: true }),
-  ("reopen", Action { verb: verb("reopened"), is_order_sensitive: true }),
-])
-
-fn summary_of(history: Str, options: Options = Options {}) -> Summary {
-  activity.summarize(events_of(history), actions, options)
-}
-
-fn told(history: Str, options: Options = Options {}) -> Text {
-  summary_of(history, options).paragraph()
-}
+const feed = Feed {}
 
 test "taking something back starts a new clause" {
-  summary = summary_of("Ana claim A, Ben claim A, Ana claim A")
+  summary = feed.summary_of("Ana claim A, Ben claim A, Ana claim A")
   expect summary.paragraph() == "Ana and Ben claimed A. Ana claimed A."
   expect summary.sentences.map(sentence => sentence.events) == [[0, 1], [2]]
 }
 
 test "a repeat is merged if nobody came between, or if its order doesn't matter" {
-  expect told("Ana claim A, Ana claim A, Ben claim A") == "Ana and Ben claimed A."
-  expect told("Ana claim A, Ben claim A, Ben claim A") == "Ana and Ben claimed A."
-  expect told("Ana claim A, Ben claim B, Ana claim A") == "Ana claimed A. Ben claimed B."
-  expect told("Ana edit A, Ben edit A, Ana edit A") == "Ana and Ben edited A."
+  expect feed.told("Ana claim A, Ana claim A, Ben claim A") == "Ana and Ben claimed A."
+  expect feed.told("Ana claim A, Ben claim A, Ben claim A") == "Ana and Ben claimed A."
+  expect feed.told("Ana claim A, Ben claim B, Ana claim A") == "Ana claimed A. Ben claimed B."
+  expect feed.told("Ana edit A, Ben edit A, Ana edit A") == "Ana and Ben edited A."
 }
 
 test "the reader is named first, even if they acted last" {
-  expect told("Ana claim A, Ben claim A", Options { reader: "Ben" }) == "You and Ana claimed A."
+  expect feed.told("Ana claim A, Ben claim A", Options { reader: "Ben" })
+    == "You and Ana claimed A."
 }
 
 test "joining never gives one action twice in a row" {
   options = Options { max_clauses: 3 }
   twice = "Ana claim A, Ben claim A, Ana claim A, Ben claim A"
-  summary = summary_of(twice, options)
+  summary = feed.summary_of(twice, options)
   expect summary.paragraph() == "Ana and Ben claimed A. Ana and Ben claimed A."
   expect summary.sentences.map(sentence => sentence.events) == [[0, 1], [2, 3]]
-  expect told("{twice}, Ana close A, Ben close A", options)
+  expect feed.told("{twice}, Ana close A, Ben close A", options)
     == "Ana and Ben claimed A. Ana and Ben claimed and closed A."
-  expect told("Ana close A, Ana reopen A, Ana close A", options)
+  expect feed.told("Ana close A, Ana reopen A, Ana close A", options)
     == "Ana closed, reopened and closed A."
 }
 
 test "an order-sensitive edit shows whether it came before or after an approval" {
-  var strict = actions
+  var strict = feed.actions
   strict["edit"].is_order_sensitive = true
   expect activity.summarize(events_of("Ana edit A, Ben approve A"), strict).paragraph()
     == "Ana edited A. Ben approved A."
@@ -65,7 +52,7 @@ fn in_turns(turns: Str) -> List<Event> {
 }
 
 fn told_in_full(events: [Event]) -> Text {
-  activity.summarize(events, actions, Options { max_names: 4 }).paragraph()
+  activity.summarize(events, feed.actions, Options { max_names: 4 }).paragraph()
 }
 
 const batches = "Ana approve ABCD, Ben approve ABEF, Cy approve ACEG"
@@ -116,7 +103,7 @@ test "eight people's batches take at most eight sentences" {
     }))
   }
 
-  summary = activity.summarize(events, actions, Options { max_sentences: events.size })
+  summary = activity.summarize(events, feed.actions, Options { max_sentences: events.size })
   expect summary.sentences.size <= 8 and summary.closing_count is none
 }
 
@@ -141,7 +128,7 @@ fn queue(reviewers: Str) -> List<Event> {
 test "a queue of reviews is told by object" {
   events =
     queue("Ben, Ana Ben, Ana, Ana Ben, Ben, Ana, Ana Ben, Ben, Ana, Ana Ben, Ben, Ana, Ana Ben")
-  expect activity.summarize(events, actions).paragraph()
+  expect activity.summarize(events, feed.actions).paragraph()
     == "Ben approved P1, P5 and 2 others. Ana and Ben approved P2, P4 and 3 others. "
       + "Ana approved P3, P6 and 2 others."
 }
@@ -156,7 +143,7 @@ test "three reviewers' queue takes at most six sentences, in any order" (seed: u
 
   var events = queue(reviewers.join(", "))
   if each(false, true) { rng.shuffle(edit events) }
-  summary = activity.summarize(events, actions, Options { max_sentences: events.size })
+  summary = activity.summarize(events, feed.actions, Options { max_sentences: events.size })
   expect summary.sentences.size <= 6
 }
 
@@ -178,7 +165,7 @@ test "one round of overlapping turns is told by turn, and more are told by objec
   expect told_in_full(rounds(1)) == "Ana approved A1 and B1. Ben approved B1 and C1."
   expect told_in_full(rounds(2))
     == "Ana approved A1 and A2. Ana and Ben approved B1 and B2. Ben approved C1 and C2."
-  expect activity.summarize(rounds(10), actions).paragraph() == ten_rounds
+  expect activity.summarize(rounds(10), feed.actions).paragraph() == ten_rounds
 }
 
 test "a tie is told by object" {
@@ -188,7 +175,7 @@ test "a tie is told by object" {
 
 test "each linked set is judged by itself" {
   events = rounds(10) + in_turns("Cy approve DEFG, Di approve DEHI, Eli approve DFHJ")
-  expect activity.summarize(events, actions, Options { max_sentences: 6 }).paragraph()
+  expect activity.summarize(events, feed.actions, Options { max_sentences: 6 }).paragraph()
     == "{ten_rounds} Cy approved D, E and 2 others. Di approved D, E and 2 others. "
       + "Eli approved D, F and 2 others."
 }
