@@ -27,3 +27,4 @@ README.md says which order-sensitive events are linked. "By object" means that a
 - The reader comes first in a list, takes the plural verb, and is "yourself" as an object only when they are the sole actor.
 - A name isn't given a capital at the start of a sentence, and keeps its own period at the end of one: "de Vries edited Acme Inc.." Rule 6 is about the words that the package chooses, and not about names.
 - A list that's cut short never ends in "1 other".
+- If several ids are missing, the failure is for the earliest event that has one: its action, or else its actor, or else its object.

@@ -183,6 +183,23 @@ test "the reader needs no name" {
   expect feed.told("u9 edit d1", Options { ..with_names(), reader: "u9" }) == "You edited the plan."
 }
 
+test "an actor who is also an object is named both times" {
+  options = Options { reader: "u1", names: Map.of_pairs([("u2", "Ana")]) }
+  expect feed.told("u2 mention u1, u2 mention u2", options) == "Ana mentioned you and Ana."
+}
+
+test "a name isn't given a capital, and keeps its own period" {
+  options = Options { names: Map.of_pairs([("u1", "de Vries"), ("d1", "Acme Inc.")]) }
+  expect feed.told("u1 edit d1", options) == "de Vries edited Acme Inc.."
+}
+
+test "the failure is the first event's, by its action, then its actor and then its object" {
+  options = Options { names: Map.of_pairs([("Ana", "Ana"), ("A", "A")]) }
+  expect feed.told("Ana edit X, Ben burn Y", options) fails :unknown_name("X")
+  expect feed.told("Ben burn Y", options) fails :unknown_action("burn")
+  expect feed.told("Ben edit Y", options) fails :unknown_name("Ben")
+}
+
 test "a long list is cut short, and the sentence still has every id" {
   events = events_of("Ana like a, Ben like a, Cy like a, Di like a")
   sentence = summarize(events, sample_actions()).sentences[0]

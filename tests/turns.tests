@@ -179,3 +179,31 @@ test "each linked set is judged by itself" {
     == "{ten_rounds} Cy approved D, E and 2 others. Di approved D, E and 2 others. "
       + "Eli approved D, F and 2 others."
 }
+
+const round = "Ana approve A, Ana approve B, Ben approve B, Ben approve C"
+
+test "a turn can be joined with the same person's next one" {
+  history = "{round}, Ben merge B, Ben merge C"
+  expect feed.told(history) == "Ana approved A and B. Ben approved B and C. Ben merged B and C."
+  expect feed.told(history, Options { max_clauses: 3 })
+    == "Ana approved A and B. Ben approved and merged B and C."
+}
+
+test "the reader's turn is skipped if it came first" {
+  options = Options { reader: "Ana", skip_own_sentences: true }
+  expect feed.told(round, options) == "Ben approved B and C. And 2 more updates."
+  expect feed.counted(round, options) == [0, 1]
+}
+
+test "the reader's turn is told with the turn that it follows, or neither is" {
+  options = Options { reader: "Ben", skip_own_sentences: true }
+  expect feed.told(round, options) == "Ana approved A and B. You approved B and C."
+  expect feed.told(round, Options { ..options, max_sentences: 1 }) == "4 updates."
+}
+
+test "the earliest turn is the first to be left out" {
+  summary = activity.summarize(in_turns(batches), feed.actions, Options { max_sentences: 2 })
+  expect summary.paragraph()
+    == "Ben approved A, B and 2 others. Cy approved A, C and 2 others. And 4 more updates."
+  expect summary.closing_count?.events == [0, 1, 2, 3]
+}
