@@ -1,30 +1,18 @@
 // Joins clauses by the words of NOTES.md, in the plainest way, and compares whole summaries. It
 // starts from the package's unjoined sentences, which model.tests judges, and shares nothing else.
 
-import activity { Action, Clause, Event, Options, Sentence, Wording, summarize }
+import activity { Clause, Event, Options, Sentence, summarize }
 import random
-import ../helpers { sample_actions, verb }
-
-// Adds a second action of the higher importance, one of a lower, and an order-sensitive ending.
-fn all_actions() -> Map<Text, Action> {
-  var all = sample_actions()
-  all["invite"] = Action { verb: Wording { singular: "invites", plural: "invite" }, importance: 1 }
-  all["view"] = Action { verb: verb("viewed"), importance: -1 }
-  all["lock"] = Action { verb: verb("locked"), is_order_sensitive: true, importance: 1 }
-  all["hold"] = Action { verb: verb("put"), ending: "on hold", is_order_sensitive: true }
-  all
-}
-
-const actions: Map<Text, Action> = all_actions()
+import ./model_helpers { all_actions, best_last, every_event, for_every_history, rank }
 
 fn are_same(a: [Text], b: [Text]) -> Bool { a.sorted() == b.sorted() }
 
 fn may_join(single: Sentence, batch: [Sentence], events: [Event]) -> Bool {
-  action = actions[single.action]
+  action = all_actions[single.action]
   for other in batch {
     if not are_same(single.actors, other.actors)
-        or action.importance != actions[other.action].importance
-        or action.is_order_sensitive != actions[other.action].is_order_sensitive
+        or action.importance != all_actions[other.action].importance
+        or action.is_order_sensitive != all_actions[other.action].is_order_sensitive
         or (action.is_order_sensitive and not are_same(single.objects, other.objects)) {
       return false
     }
@@ -70,7 +58,7 @@ fn text_for(actors: [Text], clauses: [Clause], options: Options) -> Text {
   for clause in clauses {
     if edit parts.last() is some(part)
         and part.all(other => are_same(other.objects, clause.objects))
-        and (part + [clause]).all(each => actions[each.action].ending == "") {
+        and (part + [clause]).all(each => all_actions[each.action].ending == "") {
       part.push(clause)
     } else {
       parts.push([clause])
@@ -80,11 +68,11 @@ fn text_for(actors: [Text], clauses: [Clause], options: Options) -> Text {
   is_by_reader = actors.all(actor => options.reader == actor)
   texts = parts.map(part => {
     verbs = part.map(clause => {
-      forms = actions[clause.action].verb
+      forms = all_actions[clause.action].verb
       if is_by_reader or actors.size > 1 { forms.plural } else { forms.singular }
     })
 
-    action = actions[part[0].action]
+    action = all_actions[part[0].action]
     pronoun = if is_by_reader { "yourself" } else { "you" }
     objects = list_of(part[0].objects, pronoun, action.other_objects, options)
     copy "{series(verbs, " and ")} {objects} {action.ending}".trim_end()
@@ -112,13 +100,6 @@ fn sentence_for(batch: [Sentence], events: [Event], options: Options) -> Sentenc
   }
 }
 
-// Greater comes first. It counts the different events, and doesn't look at the sentence's lists.
-fn rank(sentence: Sentence, events: [Event]) -> (Int, Int) {
-  action = actions[sentence.action]
-  different = Set.of(sentence.events.map(position => events[position])).size
-  (action.importance, if action.is_order_sensitive { Int.max_value() } else { different })
-}
-
 fn expected_sentences(singles: [Sentence], events: [Event], options: Options) -> List<Sentence> {
   var batches = List<List<Sentence>>()
   for single in singles {
@@ -130,8 +111,7 @@ fn expected_sentences(singles: [Sentence], events: [Event], options: Options) ->
   }
 
   all = batches.map(batch => sentence_for(batch, events, options))
-  best = all.sorted_by(sentence => (rank(sentence, events), sentence.events.reversed()))
-  kept = best.last_items(options.max_sentences)
+  kept = best_last(all, events).last_items(options.max_sentences)
   kept.sorted_by(sentence => (rank(sentence, events), -sentence.events[0])).reversed()
 }
 
@@ -155,7 +135,7 @@ fn expect_no_harm(sentences: [Sentence], singles: [Sentence], events: [Event]) {
 
   var last_told = Map<(Text, Int), Int>()
   for position in clauses.flat_map(clause => clause.events) {
-    action = actions[events[position].action]
+    action = all_actions[events[position].action]
     if not action.is_order_sensitive { continue }
     key = (events[position].object, action.importance)
     expect position > (last_told.get(key) else -1)
@@ -165,12 +145,12 @@ fn expect_no_harm(sentences: [Sentence], singles: [Sentence], events: [Event]) {
 
 fn expect_matches_model(events: [Event], options: Options) {
   with_room = Options { ..options, max_sentences: events.size }
-  singles = summarize(events, actions, Options { ..with_room, max_clauses: 1 }).sentences
-  sentences = summarize(events, actions, with_room).sentences
+  singles = summarize(events, all_actions, Options { ..with_room, max_clauses: 1 }).sentences
+  sentences = summarize(events, all_actions, with_room).sentences
   expect sentences == expected_sentences(singles, events, with_room)
   expect_no_harm(sentences, singles, events)
 
-  summary = summarize(events, actions, options)
+  summary = summarize(events, all_actions, options)
   expect summary.sentences == expected_sentences(singles, events, options)
   left_out = sentences.filter(sentence => not summary.sentences.has(sentence))
   expect (summary.closing_count?.events else [])
@@ -191,7 +171,7 @@ fn some_of(ids: [Text], edit rng: random.Rng) -> List<Text> {
 // Unrelated events seldom have the same actors and objects. So this makes sittings, in which some
 // people do several things to some objects, and then moves a few events to come between others.
 fn random_history(edit rng: random.Rng) -> List<Event> {
-  action_ids = some_of(actions.keys(), edit rng)
+  action_ids = some_of(all_actions.keys(), edit rng)
   var events = List<Event>()
   for _ in 0..=rng.below(4) {
     actors = some_of(people[..1 + rng.below(people.size)], edit rng)
@@ -223,16 +203,12 @@ test "joining matches the model for any sittings and limits" (seed: u64) {
 }
 
 test "joining matches the model for every history of four events on two things" {
-  var kinds = List<Event>()
-  for object in things[..2] {
-    kinds.push(Event { actor: "ben", action: "close", object })
-    for action in ["like", "close", "reopen"] { kinds.push(Event { actor: "ana", action, object }) }
-  }
-
-  for history in 0..kinds.size.pow(4) {
-    events = List.filled_by(4, at => kinds[history / kinds.size.pow(at) % kinds.size])
-    expect_matches_model(events, Options { max_sentences: 1, max_clauses: 3 })
-  }
+  kinds = every_event(["ben"], ["close"], ["plan", "ana"])
+    + every_event(["ana"], ["like", "close", "reopen"], ["plan", "ana"])
+  options = Options { max_sentences: 1, max_clauses: 3 }
+  for_every_history(kinds, 4, events => expect_matches_model(events, options))
 }
 
-test "no events make no sentences" { expect_matches_model([], Options { max_clauses: 3 }) }
+test "joining matches the model for no events" {
+  expect_matches_model([], Options { max_clauses: 3 })
+}

@@ -4,6 +4,7 @@
 import activity { Event, Options, Sentence, Summary, Wording, summarize }
 import random
 import ../helpers { groups_by_object, sample_actions }
+import ./model_helpers { best_last, every_event, for_every_history, rank }
 
 // With few of each, generated events often overlap. Ana is both an actor and an object.
 type Who = ana | ben | cy | di
@@ -118,16 +119,6 @@ fn expect_covered_once(events: [Event], summary: Summary, options: Options) {
   expect covered.sorted() == List.filled_by(events.size, position => position)
 }
 
-// Greater comes first. It counts the different events, and doesn't look at the sentence's own
-// lists.
-fn rank(events: [Event], sentence: Sentence) -> (Int, Int) {
-  different = Set.of(sentence.events.map(position => events[position])).size
-  (
-    importance(sentence.action),
-    if is_sensitive(sentence.action) { Int.max_value() } else { different },
-  )
-}
-
 // A limit only takes sentences away: those of the lowest rank, and among those, the ones
 // whose news ends earliest.
 fn expect_best_are_kept(events: [Event], summary: Summary, options: Options) {
@@ -136,15 +127,15 @@ fn expect_best_are_kept(events: [Event], summary: Summary, options: Options) {
     max_sentences: events.size,
   }).sentences
 
-  best = all.sorted_by(sentence => (rank(events, sentence), sentence.events.reversed()))
+  best = best_last(all, events)
   expect summary.sentences
     == all.filter(sentence => best.last_items(options.max_sentences).has(sentence))
 }
 
 fn expect_good_pair(events: [Event], earlier: Sentence, later: Sentence) {
   expect importance(earlier.action) >= importance(later.action)
-  expect rank(events, earlier) >= rank(events, later)
-  expect rank(events, earlier) != rank(events, later) or earlier.events[0] < later.events[0]
+  expect rank(earlier, events) >= rank(later, events)
+  expect rank(earlier, events) != rank(later, events) or earlier.events[0] < later.events[0]
   expect not can_be_one_sentence(events, earlier.events + later.events)
   if not (is_sensitive(earlier.action) and is_sensitive(later.action)) { return }
   for a in earlier.events {
@@ -262,8 +253,7 @@ test "the rules hold when one person closes many things, some of them repeatedly
 }
 
 test "on one object, a new clause starts just where somebody takes it back" {
-  for history in 0..3.pow(6) {
-    events = List.filled_by(6, at => event_for(Who.all[history / 3.pow(at) % 3], :close, :plan))
+  for_every_history(every_event(["ana", "ben", "cy"], ["close"], ["plan"]), 6, events => {
     var clauses = List<List<Size>>()
     for position in 0..events.size {
       if edit clauses.last() is some(clause) and can_be_one_sentence(events, clause + [position]) {
@@ -274,7 +264,7 @@ test "on one object, a new clause starts just where somebody takes it back" {
     }
 
     expect summarize(events, sample_actions()).sentences.map(sentence => sentence.events) == clauses
-  }
+  })
 }
 
 test "the rules hold for every way that three people can edit four things" {
@@ -291,16 +281,8 @@ test "the rules hold for every way that three people can edit four things" {
 }
 
 test "the rules hold for every history of four events among two people and two things" {
-  var kinds = List<Event>()
-  for who in Who.all[..2] {
-    for did in [Did.like, Did.close, Did.reopen] {
-      for what in What.all[..2] { kinds.push(event_for(who, did, what)) }
-    }
-  }
-
-  for history in 0..kinds.size.pow(4) {
-    expect_rules_hold(List.filled_by(4, at => kinds[history / kinds.size.pow(at) % kinds.size]), 4)
-  }
+  kinds = every_event(["ana", "ben"], ["like", "close", "reopen"], ["plan", "budget"])
+  for_every_history(kinds, 4, events => expect_rules_hold(events, 4))
 }
 
 // Each turn is one person's action on a batch of things. People may have several turns, and a batch
@@ -458,12 +440,8 @@ test "a whole linked set takes no more clauses than it has turns" (seed: u64) {
 }
 
 test "that holds for every history of six closings by two people among three things" {
-  for history in 0..6.pow(6) {
-    expect_a_clause_a_linked_turn(List.filled_by(6, at => {
-      kind = history / 6.pow(at) % 6
-      event_for(Who.all[kind / 3], :close, What.all[kind % 3])
-    }))
-  }
+  kinds = every_event(["ana", "ben"], ["close"], ["plan", "budget", "ana"])
+  for_every_history(kinds, 6, events => expect_a_clause_a_linked_turn(events))
 }
 
 test "a linked set is told the same whatever happens to other objects" (seed: u64) {

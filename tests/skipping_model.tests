@@ -1,18 +1,11 @@
 // Skips the reader's sentences by the words of NOTES.md, in the plainest way, and compares whole
 // summaries. It starts from the package's sentences without skipping, and shares nothing else.
 
-import activity { Action, Clause, Event, Options, Sentence, summarize }
+import activity { Clause, Event, Options, Sentence, summarize }
 import random
-import ../helpers { sample_actions, verb }
+import ../helpers { sample_actions }
+import ./model_helpers { all_actions, best_last, every_event, for_every_history }
 
-// Adds an order-sensitive action of the higher importance.
-fn all_actions() -> Map<Text, Action> {
-  var all = sample_actions()
-  all["lock"] = Action { verb: verb("locked"), is_order_sensitive: true, importance: 1 }
-  all
-}
-
-const actions: Map<Text, Action> = all_actions()
 const skipping = Options { reader: "di", skip_own_sentences: true }
 
 fn is_own(sentence: Sentence) -> Bool { sentence.actors == ["di"] }
@@ -21,8 +14,8 @@ fn is_own(sentence: Sentence) -> Bool { sentence.actors == ["di"] }
 // events, and not at the sentences' own lists.
 fn needs(told: Sentence, other: Sentence, events: [Event]) -> Bool {
   told.events.any(a => other.events.any(b => {
-    first = actions[events[a].action]
-    second = actions[events[b].action]
+    first = all_actions[events[a].action]
+    second = all_actions[events[b].action]
     a < b
       and events[a].object == events[b].object
       and first.is_order_sensitive
@@ -40,25 +33,17 @@ fn with_needed(take told: List<Sentence>, all: [Sentence], events: [Event]) -> L
   }
 }
 
-// Greater is kept first.
-fn rank(sentence: Sentence, events: [Event]) -> (Int, Int, Int) {
-  action = actions[sentence.action]
-  different = Set.of(sentence.events.map(position => events[position])).size
-  size = if action.is_order_sensitive { Int.max_value() } else { different }
-  (action.importance, size, sentence.events[sentence.events.size - 1])
-}
-
 fn expect_matches_model(events: [Event], options: Options) {
   without = Options { ..options, skip_own_sentences: false }
-  all = summarize(events, actions, Options { ..without, max_sentences: events.size }).sentences
-  news = all.filter(each => not is_own(each)).sorted_by(each => rank(each, events)).reversed()
+  all = summarize(events, all_actions, Options { ..without, max_sentences: events.size }).sentences
+  news = best_last(all.filter(each => not is_own(each)), events).reversed()
   var told = List<Sentence>()
   for sentence in news {
     more = with_needed(told + [sentence], all, events)
     if more.size <= options.max_sentences { told = more }
   }
 
-  summary = summarize(events, actions, options)
+  summary = summarize(events, all_actions, options)
   expect summary.sentences == all.filter(each => told.has(each))
   expect (summary.closing_count?.events else [])
     == all.filter(each => not told.has(each)).flat_map(each => each.events).sorted()
@@ -75,7 +60,7 @@ fn expect_matches_model(events: [Event], options: Options) {
   }
 
   // Skipping never costs the reader any news.
-  for sentence in summarize(events, actions, without).sentences {
+  for sentence in summarize(events, all_actions, without).sentences {
     expect is_own(sentence) or summary.sentences.has(sentence)
   }
 }
@@ -84,7 +69,7 @@ fn expect_matches_model(events: [Event], options: Options) {
 fn random_history(edit rng: random.Rng) -> List<Event> {
   people: List<Text> = ["di", "di", "di", "ben", "ben", "cy"]
   things: List<Text> = ["plan", "di", "budget", "notes"]
-  var action_ids = actions.keys()
+  var action_ids = sample_actions().keys() + ["lock"]
   rng.shuffle(edit action_ids)
   action_ids.truncate(2 + rng.below(action_ids.size - 1))
   List.filled_by(rng.below(20), _ => Event {
@@ -103,23 +88,14 @@ test "skipping matches the model for any events and limits" (seed: u64) {
 }
 
 test "skipping matches the model for every history of four changes to two things" {
-  var kinds = List<Event>()
-  for actor in ["di", "ben"] {
-    for action in ["close", "reopen"] {
-      for object in ["plan", "budget"] { kinds.push(Event { actor, action, object }) }
-    }
-  }
-
+  kinds = every_event(["di", "ben"], ["close", "reopen"], ["plan", "budget"])
   options = Options { ..skipping, max_sentences: each(1..=3) }
-  for history in 0..kinds.size.pow(4) {
-    events = List.filled_by(4, at => kinds[history / kinds.size.pow(at) % kinds.size])
-    expect_matches_model(events, options)
-  }
+  for_every_history(kinds, 4, events => expect_matches_model(events, options))
 }
 
 fn clauses_told(events: [Event], max_clauses: Int) -> List<Clause> {
   summary =
-    summarize(events, actions, Options { ..skipping, max_sentences: events.size, max_clauses })
+    summarize(events, all_actions, Options { ..skipping, max_sentences: events.size, max_clauses })
   summary.sentences.flat_map(sentence => sentence.clauses()).sorted_by(clause => clause.events[0])
 }
 
@@ -137,6 +113,6 @@ test "skipping changes nothing with no reader, or with one who did nothing" (see
     max_sentences: rng.below(8),
   }
 
-  expect summarize(events, actions, Options { ..options, skip_own_sentences: true })
-    == summarize(events, actions, options)
+  expect summarize(events, all_actions, Options { ..options, skip_own_sentences: true })
+    == summarize(events, all_actions, options)
 }
