@@ -1,9 +1,9 @@
 // Judges summaries by the rules in NOTES.md, in the plainest way. It shares no code with the
-// package, apart from asking runs.stet what "by object" gives.
+// package. turns_model.tests judges turns and linked sets.
 
 import activity { Event, Options, Sentence, Summary, Wording, summarize }
 import random
-import ../helpers { groups_by_object, sample_actions }
+import ../helpers { sample_actions }
 import ./model_helpers { best_last, every_event, for_every_history, rank }
 
 // With few of each, generated events often overlap. Ana is both an actor and an object.
@@ -15,7 +15,7 @@ fn event_for(who: Who, did: Did, what: What) -> Event {
   Event { actor: who.name, action: did.name.trim_suffix("_it"), object: what.name }
 }
 
-fn is_sensitive(action: Str) -> Bool { action == "close" or action == "reopen" }
+pub fn is_sensitive(action: Str) -> Bool { action == "close" or action == "reopen" }
 
 fn importance(action: Str) -> Int {
   if action == "mention" { 1 } else { 0 }
@@ -151,7 +151,7 @@ fn expect_fair_to_leave_out(events: [Event], sentence: Sentence, left_out: Size)
   }
 }
 
-fn expect_rules_hold(events: [Event], max_sentences: Size) {
+pub fn expect_rules_hold(events: [Event], max_sentences: Size) {
   expect_rules_hold_with(events, Options { reader: "ana", max_sentences, max_names: 9 })
 }
 
@@ -283,193 +283,4 @@ test "the rules hold for every way that three people can edit four things" {
 test "the rules hold for every history of four events among two people and two things" {
   kinds = every_event(["ana", "ben"], ["like", "close", "reopen"], ["plan", "budget"])
   for_every_history(kinds, 4, events => expect_rules_hold(events, 4))
-}
-
-// Each turn is one person's action on a batch of things. People may have several turns, and a batch
-// may have a thing twice.
-fn random_turns(people: [Text], thing: Str, edit rng: random.Rng) -> List<List<Event>> {
-  things = 2 + rng.below(7)
-  has_two_actions = rng.below(2) == 0
-  List.filled_by(2 + rng.below(7), _ => {
-    actor = people[rng.below(people.size)]
-    action = if has_two_actions and rng.below(3) == 0 { "reopen" } else { "close" }
-    List.filled_by(1 + rng.below(6), _ => Event {
-      actor,
-      action,
-      object: "{thing}{rng.below(things)}",
-    })
-  })
-}
-
-// Mixes two histories, and keeps the order of each.
-fn mixed(a: [Event], b: [Event], edit rng: random.Rng) -> List<Event> {
-  var events = copy a
-  places = List.filled_by(b.size, _ => rng.below(a.size + 1)).sorted()
-  for index, event in b { events.insert(places[index] + index, event) }
-  events
-}
-
-// The turns are taken on documents, and whatever happens meanwhile is to something else. They only
-// take more clauses if they're linked to that, and the whole linked set is told by object.
-fn expect_a_clause_a_turn(turns: [List<Event>], meanwhile: [Event], edit rng: random.Rng) {
-  events = mixed(turns.flat_map(turn => turn), meanwhile, edit rng)
-  expect_rules_hold(events, events.size)
-  expect_a_clause_a_linked_turn(events)
-  summary = summarize(events, sample_actions(), Options { max_sentences: events.size })
-  count = summary.sentences.count(each => each.objects.any(id => id.starts_with("document")))
-  if count <= turns.size { return }
-
-  by_object = groups_by_object(events)
-  expect linked_sets(events).any(linked => {
-    0 < linked.count(position => events[position].object.starts_with("document")) < linked.size
-      and clauses_for(linked, events).all(clause => by_object.has(clause))
-  })
-}
-
-const team: List<Text> = ["ana", "ben", "cy"]
-
-test "turns take no more clauses than there were turns" (seed: u64) {
-  var rng = random.new(seed)
-  for _ in 0..10 {
-    expect_a_clause_a_turn(random_turns(team, "document", edit rng), [], edit rng)
-  }
-}
-
-test "that holds whatever other people do to other things, in turns or not" (seed: u64) {
-  var rng = random.new(seed)
-  var meanwhile = random_turns(["di", "eli"], "ticket", edit rng).flat_map(turn => turn)
-  if rng.below(2) == 0 { rng.shuffle(edit meanwhile) }
-  expect_a_clause_a_turn(random_turns(team, "document", edit rng), meanwhile, edit rng)
-}
-
-test "it holds, or all goes by object, if the same people do the same to other things" (seed: u64) {
-  var rng = random.new(seed)
-  var meanwhile = random_turns(team, "ticket", edit rng).flat_map(turn => turn)
-  for index, edit event in meanwhile { event.object = "ticket{index}" }
-  expect_a_clause_a_turn(random_turns(team, "document", edit rng), meanwhile, edit rng)
-}
-
-// These batches all overlap, since one that overlaps no other is always told by object.
-test "the same goes if they do anything to other things that are also edited" (seed: u64) {
-  var rng = random.new(seed)
-  var turns = random_turns(team, "document", edit rng)
-  for index, edit turn in turns {
-    if index < 2 {
-      for edit event in turn { event.actor = team[index] }
-    }
-
-    turn.insert(rng.below(turn.size + 1), Event { ..turn[0], object: "document0" })
-  }
-
-  changes = random_turns(team, "ticket", edit rng).flat_map(turn => turn)
-  var meanwhile = changes + changes.map(event => Event { ..event, action: "edit" })
-  rng.shuffle(edit meanwhile)
-  expect_a_clause_a_turn(turns, meanwhile, edit rng)
-}
-
-// Rule 13 doesn't limit the clauses here, since something else happens to the documents.
-test "the other rules hold if documents are edited between the turns" (seed: u64) {
-  var rng = random.new(seed)
-  events = random_turns(team, "document", edit rng).flat_map(turn => {
-    turn + [Event { actor: "di", action: "edit", object: "document{rng.below(9)}" }]
-  })
-
-  expect_rules_hold(events, events.size)
-}
-
-fn are_linked(a: Event, b: Event) -> Bool {
-  a.object == b.object or (a.actor == b.actor and a.action == b.action)
-}
-
-// Returns the positions of each linked set's events, in rising order.
-fn linked_sets(events: [Event]) -> List<List<Size>> {
-  var sets = List<List<Size>>()
-  for position, event in events {
-    if not is_sensitive(event.action) { continue }
-    touched = sets.filter(set => set.any(other => are_linked(events[other], event)))
-    sets.retain(set => not touched.has(set))
-    sets.push(touched.flat_map(set => set).sorted() + [position])
-  }
-
-  sets
-}
-
-// Returns the events of each clause that tells any of the linked ones, given room for all.
-fn clauses_for(linked: [Size], events: [Event]) -> List<List<Size>> {
-  summary = summarize(events, sample_actions(), Options { max_sentences: events.size })
-  summary.sentences
-    .map(sentence => sentence.events)
-    .filter(clause => clause.any(position => linked.has(position)))
-    .sorted()
-}
-
-// Rule 13. A new turn starts wherever a linked set's person or action changes.
-fn expect_a_clause_a_linked_turn(events: [Event]) {
-  for linked in linked_sets(events) {
-    own = linked.map(position => events[position])
-    if events.count(event => own.any(each => each.object == event.object)) > own.size { continue }
-    turns = own.chunks_by(event => (event.actor, event.action)).size
-    expect clauses_for(linked, events).size <= turns
-  }
-}
-
-// Two teams take several rounds of turns, on new things each time. A few stray events may link the
-// teams, or edit their things.
-fn random_rounds(edit rng: random.Rng) -> List<Event> {
-  var events = List<Event>()
-  for round in 0..2 + rng.below(4) {
-    people: List<Text> = if rng.below(3) == 0 { ["di", "eli"] } else { team }
-    more = random_turns(people, "round{round}_", edit rng).flat_map(turn => turn)
-    events = if rng.below(3) == 0 { mixed(events, more, edit rng) } else { events + more }
-  }
-
-  strays = List.filled_by(rng.below(3), _ => Event {
-    actor: "di",
-    action: if rng.below(2) == 0 { "close" } else { "edit" },
-    object: events[rng.below(events.size)].object,
-  })
-
-  mixed(events, strays, edit rng)
-}
-
-test "a whole linked set takes no more clauses than it has turns" (seed: u64) {
-  var rng = random.new(seed)
-  events = random_rounds(edit rng)
-  expect_a_clause_a_linked_turn(events)
-  expect_rules_hold(events, events.size)
-}
-
-test "that holds for every history of six closings by two people among three things" {
-  kinds = every_event(["ana", "ben"], ["close"], ["plan", "budget", "ana"])
-  for_every_history(kinds, 6, events => expect_a_clause_a_linked_turn(events))
-}
-
-test "a linked set is told the same whatever happens to other objects" (seed: u64) {
-  var rng = random.new(seed)
-  events = random_rounds(edit rng)
-  for linked in linked_sets(events) {
-    objects = linked.map(position => events[position].object)
-    alone = events.map(event => {
-      if objects.has(event.object) { event } else { event_for(:di, :like, :notes) }
-    })
-
-    expect clauses_for(linked, events) == clauses_for(linked, alone)
-  }
-}
-
-// With one action and no repeats, grouping by object makes a clause for each mix of people.
-test "a linked set takes a clause for each mix of people, unless it takes fewer" (seed: u64) {
-  var rng = random.new(seed)
-  events = Set.of(random_rounds(edit rng).map(event => Event { ..event, action: "close" })).keys()
-  for linked in linked_sets(events) {
-    by_object = linked.group_by(position => {
-      events
-        .filter(event => event.object == events[position].object)
-        .map(event => event.actor)
-        .sorted()
-    })
-
-    clauses = clauses_for(linked, events)
-    expect clauses.size < by_object.size or clauses == by_object.values()
-  }
 }

@@ -80,7 +80,7 @@ test "a change isn't told in place of the reader's later one" {
     == "Ben closed A. You reopened A. Cy closed A."
 }
 
-test "nor is a change of the reader's that had to be told" {
+test "a change of the reader's that had to be told needs their later one too" {
   expect feed.told("Ben close A, Di reopen A, Di reopen B, Di close B")
     == "Ben closed A. You reopened A and B. You closed B."
 }

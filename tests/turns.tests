@@ -69,7 +69,7 @@ test "what happens meanwhile to another object doesn't break the batches up" {
   expect told_in_full(events) == "{by_person} Eli edited Z."
 }
 
-test "nor does it if one of the people approved that object too" {
+test "edits to an object that one of the people approved too don't break the batches up" {
   events = events_of("Ana approve Z")
     + in_turns(batches).flat_map(event => [event] + events_of("Eli edit Z"))
   expect told_in_full(events) == "Ana approved Z. {by_person} Eli edited Z."
