@@ -1,57 +1,20 @@
 // Summarizes 200,000 events with and without joining, prints the times, and fails if joining much
-// more than doubles one. It compares two times, so it holds on a slow machine too.
+// more than doubles one.
 
-import activity { Action, Event, Options, Wording }
+import activity { Event, Options }
+import ./timing { Call, Limit, change, event }
 
 const count = 200_000
 
 // Joining should at most about double the time, and this leaves room for noise.
-const max_percent = 250
-const max_tries = 5
-
-fn event(actor: Int, action: Str, object: Int) -> Event {
-  Event { actor: "user {actor}", action, object: "ticket {object}" }
-}
-
-fn actions_in(events: [Event]) -> Map<Text, Action> {
-  Map.of(events, each => {
-    verb = Wording { singular: each.action, plural: each.action }
-    is_order_sensitive = each.action == "close" or each.action == "reopen"
-    (each.action, Action { verb, is_order_sensitive })
-  })
-}
-
-fn time_for(events: [Event], actions: Map<Text, Action>, max_clauses: Int) -> Duration {
-  start = Clock.monotonic()
-  summary = activity.summarize(events, actions, Options { max_clauses })
-  time = Clock.monotonic() - start
-  told = summary.sentences.sum(sentence => sentence.events.size)
-  if told + (summary.closing_count?.events.size else 0) != events.size { panic("events were lost") }
-  time
-}
-
-// A busy machine can slow any one run, so a slow one is tried again.
-fn is_quick(shape: Str, events: [Event], max_clauses: Int) -> Bool {
-  actions = actions_in(events)
-  for _ in 0..max_tries {
-    plain = time_for(events, actions, 1)
-    joined = time_for(events, actions, max_clauses)
-    Console.print("{shape}: {plain.ms()} ms, and {joined.ms()} ms with {max_clauses} clauses")
-    if joined * 100 <= plain * max_percent { return true }
-  }
-
-  false
-}
+const limit = Limit { max_percent: 250, max_tries: 5 }
 
 fn check(shape: Str, event_at: fn(Int) -> Event) {
   events = List.filled_by(count, event_at)
   for max_clauses in [2, count] {
-    if not is_quick(shape, events, max_clauses) { panic("joining is too slow") }
+    joining = Call { events, options: Options { max_clauses } }
+    limit.check("{shape}, {max_clauses} clauses", joining, baseline: Call { events })
   }
-}
-
-fn change(turn: Int) -> Str {
-  if turn % 2 == 0 { "close" } else { "reopen" }
 }
 
 fn main() {

@@ -1,18 +1,11 @@
 // Summarizes about 100,000 events in each of the shapes that are hardest to group, and prints the
 // times.
 
-import activity { Action, Event, Options, Wording }
+import activity { Event, Options }
 import random
+import ./timing { Call, event }
 
 const count = 100_000
-
-fn event(actor: Int, action: Str, object: Int) -> Event {
-  Event { actor: "user {actor}", action, object: "item {object}" }
-}
-
-fn action(verb: Str, is_order_sensitive: Bool) -> Action {
-  Action { verb: Wording { singular: verb, plural: verb }, is_order_sensitive }
-}
 
 fn random_events(action_id: Str, actors: Size, objects: Size) -> List<Event> {
   var rng = random.new(1)
@@ -78,15 +71,9 @@ fn rounds(is_chained: Bool) -> List<Event> {
 }
 
 fn check(shape: Str, events: [Event], expected_sentences: Size? = none) {
-  actions: Map<Text, Action> =
-    Map.of_pairs([("like", action("liked", false)), ("close", action("closed", true))])
-  start = Clock.monotonic()
-  summary = activity.summarize(events, actions, Options { max_sentences: events.size })
-  Console.print("{shape}: {summary.sentences.size} sentences in {Clock.monotonic() - start}")
-  if summary.sentences.sum(sentence => sentence.events.size) != events.size {
-    panic("events were lost")
-  }
-
+  (summary, time) = Call { events, options: Options { max_sentences: events.size } }.timed()
+  Console.print("{shape}: {summary.sentences.size} sentences in {time}")
+  if summary.closing_count is not none { panic("events were only counted") }
   if expected_sentences is some(size) and summary.sentences.size != size {
     panic("expected {size} sentences")
   }
