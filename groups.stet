@@ -1,6 +1,7 @@
 // States what the two ways of grouping have to find. A group is a list of positions in the events.
 
 import ./activity { Action, Event }
+import ./rules { takes_nothing_back }
 
 // One sentence can tell these events without implying any other: they have one action, and each of
 // their actors did it to each of their objects.
@@ -57,4 +58,32 @@ pub spec fn is_sensitive_at(position: Size, events: [Event], actions: Map<Text, 
   position < events.size
     and actions.get(events[position].action) is some(action)
     and action.is_order_sensitive
+}
+
+// One clause can tell these events, though their action is order-sensitive.
+pub spec fn is_group(group: [Size], events: [Event]) -> Bool {
+  is_complete(group, events)
+    and is_unbroken(group, events)
+    and takes_nothing_back(group, events)
+    and is_ascending(group)
+}
+
+// Each group can be told, and each order-sensitive event is in exactly one.
+pub spec fn is_grouping(groups: [List<Size>], events: [Event], actions: Map<Text, Action>) -> Bool {
+  (every group in groups { is_group(group, events) }) and every position: Size {
+    times_in(groups, position) == Int(is_sensitive_at(position, events, actions))
+  }
+}
+
+// Returns, for each event, the index of the last group that has it, or else -1.
+pub fn labels_for(groups: [List<Size>], event_count: Size) -> List<Int> {
+  proved require are_positions(groups, event_count)
+  claim result.size == event_count and every label in result { label < groups.size }
+
+  var labels = List.filled(event_count, -1)
+  for index, group in groups {
+    for position in group { labels[position] = index }
+  }
+
+  labels
 }

@@ -6,6 +6,7 @@ import ./activity { Action, Clause, ClauseLimit, Event, Sentence }
 import ./groups { is_ascending }
 import ./ranking { importance, is_sensitive, last_event }
 import ./rules { have_same_ids }
+import ./timeline { are_previous, previous_on_object }
 
 // Only singles of one kind can be joined. The ids are sorted, and `objects` is none unless the
 // action is order-sensitive.
@@ -89,21 +90,4 @@ fn follows(
   if start <= end or later.events.any(position => end < previous[position] < start) { return false }
   proof gap_is_quiet(later, end, previous, events)
   true
-}
-
-// Returns, for each event, the position of the one before it on the same object, or else -1.
-pub fn previous_on_object(events: [Event]) -> List<Int> {
-  claim are_previous(result, events)
-
-  var previous = List<Int>(), latest = Map<Str, Int>()
-  for position, event in events {
-    invariant previous.size == position
-      and every at in 0..position { is_previous(previous[at], at, events) }
-    invariant every object, at in latest { 0 <= at < position and events[at].object == object }
-    invariant every at in 0..position { latest.get(events[at].object) is some(last) and at <= last }
-
-    previous.push(replace(edit latest.get_or_insert(event.object, -1), position))
-  }
-
-  previous
 }

@@ -6,8 +6,7 @@
 part proofs/linking
 
 import ./activity { Action, Event }
-import ./groups { is_sensitive_at, times_in }
-import ./turns { is_grouping }
+import ./groups { is_grouping, is_sensitive_at, times_in }
 import ./union_find { UnionFind }
 
 pub spec fn are_linked(a: Size, b: Size, events: [Event], actions: Map<Text, Action>) -> Bool {

@@ -7,7 +7,7 @@
 part proofs/runs
 
 import ./activity { Action, Event }
-import ./groups { has_event, is_ascending, is_complete, is_sensitive_at, is_unbroken, times_in }
+import ./groups { has_event, is_group, is_sensitive_at, times_in }
 import ./max_tree { MaxTree }
 import ./rules { takes_nothing_back }
 
@@ -20,14 +20,6 @@ type Run { positions: List<Size>, span: Span, quiet: Span }
 
 // Only runs with the same action and the same actors can be merged.
 type Kind = (Text, List<Text>)
-
-// One clause can tell these events, though their action is order-sensitive.
-pub spec fn is_group(group: [Size], events: [Event]) -> Bool {
-  is_complete(group, events)
-    and is_unbroken(group, events)
-    and takes_nothing_back(group, events)
-    and is_ascending(group)
-}
 
 // Splits the events of order-sensitive actions into groups, each of which is a rising list of
 // positions. The other events are left out, but can still come between these.

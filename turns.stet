@@ -8,8 +8,9 @@
 // untrue.
 
 import ./activity { Action, Event }
-import ./groups { are_positions, is_sensitive_at, times_in }
+import ./groups { are_positions, is_grouping, labels_for }
 import ./linking
+import ./merging { fully_merged }
 import ./runs
 import ./timeline { Timeline }
 
@@ -46,13 +47,6 @@ pub fn find_groups(events: [Event], actions: Map<Text, Action>) -> List<List<Siz
   // The groups that turns were taken from may have other events too, and then they stay. So only a
   // whole linked set shows whether anything was saved.
   linking.choose(groups, fully_merged(proposed, timeline, events, actions), events, actions)
-}
-
-// Each group can be told, and each order-sensitive event is in exactly one.
-pub spec fn is_grouping(groups: [List<Size>], events: [Event], actions: Map<Text, Action>) -> Bool {
-  (every group in groups { runs.is_group(group, events) }) and every position: Size {
-    times_in(groups, position) == Int(is_sensitive_at(position, events, actions))
-  }
 }
 
 // Returns the overlapping turns that are spread over more groups than there are turns.
@@ -149,38 +143,4 @@ fn overlapping(turns: [List<Size>], timeline: Timeline) -> List<List<List<Size>>
   }
 
   sets
-}
-
-// Makes the proposed groups, and merges them until no two could be one.
-fn fully_merged(
-  take proposed: List<List<Size>>,
-  timeline: Timeline,
-  events: [Event],
-  actions: Map<Text, Action>,
-) -> List<List<Size>> {
-  proved require every event in events { actions.has(event.action) }
-  proved require are_positions(proposed, events.size) and timeline.next.size == events.size
-  claim is_grouping(result, events, actions)
-
-  loop {
-    decreases proposed.size
-
-    groups = runs.find_groups(events, actions, labels_for(proposed, events.size))
-    merged = timeline.merge_neighbors(groups, events)
-    if merged.size >= min(groups.size, proposed.size) { return groups }
-    proposed = merged
-  }
-}
-
-// Returns, for each event, the index of the last group that has it, or else -1.
-fn labels_for(groups: [List<Size>], event_count: Size) -> List<Int> {
-  proved require are_positions(groups, event_count)
-  claim result.size == event_count and every label in result { label < groups.size }
-
-  var labels = List.filled(event_count, -1)
-  for index, group in groups {
-    for position in group { labels[position] = index }
-  }
-
-  labels
 }

@@ -75,17 +75,6 @@ spec fn is_next(single: Sentence, end: Int, events: [Event]) -> Bool {
   }
 }
 
-pub spec fn are_previous(previous: [Int], events: [Event]) -> Bool {
-  previous.size == events.size
-    and every at in 0..events.size { is_previous(previous[at], at, events) }
-}
-
-spec fn is_previous(before: Int, position: Int, events: [Event]) -> Bool {
-  -1 <= before < position < events.size
-    and (before == -1 or events[before].object == events[position].object)
-    and every other in before + 1..position { events[other].object != events[position].object }
-}
-
 spec fn times_in(batches: [List<Sentence>], single: Sentence) -> Int {
   batches.sum(batch => batch.count_of(single))
 }

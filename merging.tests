@@ -4,7 +4,7 @@ fn merged(text: Str, take groups: List<List<Size>>) -> List<List<Size>> {
   require groups.all(group => group.all(position => position < events_of(text).size))
 
   events = events_of(text)
-  Timeline.of(events).merge_neighbors(groups, events).map(group => group.sorted()).sorted()
+  merge_neighbors(groups, Timeline.of(events), events).map(group => group.sorted()).sorted()
 }
 
 test "groups on the same objects are merged, unless they're different actions" {
