@@ -9,6 +9,7 @@ must not panic
 part proofs/activity, proofs/clauses
 
 import ./blocks
+import ./changes
 import ./english
 import ./groups { is_ascending, is_complete, is_sensitive_at, is_unbroken, times_in }
 import ./joining
@@ -17,7 +18,6 @@ import ./phrases
 import ./ranking
 import ./rules
 import ./runs
-import ./turns
 
 // Somebody did something to something. All three are ids, which are compared exactly. Actors and
 // objects share their ids, since a person can be either, so keep user 7 apart from document 7.
@@ -165,7 +165,7 @@ pub fn summarize(
   claim if succeeds and result.closing_count is none {
     linking.only_regroups_to_save(
       rules.groups_told(result.sentences),
-      runs.find_groups(events, actions),
+      runs.group_by_object(events, actions),
       events,
       actions,
     )
@@ -234,7 +234,7 @@ pub fn summarize(
   proof told_groups_only_save(
     find_clauses(events, actions),
     summary.sentences,
-    runs.find_groups(events, actions),
+    runs.group_by_object(events, actions),
     events,
     actions,
   )
@@ -325,7 +325,7 @@ fn find_clauses(events: [Event], actions: Map<Text, Action>) -> List<Clause> {
 
   claim linking.only_regroups_to_save(
     result.map(clause => clause.events),
-    runs.find_groups(events, actions),
+    runs.group_by_object(events, actions),
     events,
     actions,
   )
@@ -340,7 +340,12 @@ fn find_groups(events: [Event], actions: Map<Text, Action>) -> List<List<Size>> 
   proved require every event in events { actions.has(event.action) }
   claim every group in result { can_be_told(group, events, actions) }
   claim every position: Size { times_in(result, position) == Int(position < events.size) }
-  claim linking.only_regroups_to_save(result, runs.find_groups(events, actions), events, actions)
+  claim linking.only_regroups_to_save(
+    result,
+    runs.group_by_object(events, actions),
+    events,
+    actions,
+  )
 
   var unordered = List<Size>()
   for position, event in events {
@@ -352,16 +357,16 @@ fn find_groups(events: [Event], actions: Map<Text, Action>) -> List<List<Size>> 
     if not actions[event.action].is_order_sensitive { unordered.push(position) }
   }
 
-  changes = turns.find_groups(events, actions)
+  sensitive = changes.group_changes(events, actions)
   others = blocks.find_groups(events, unordered)
   proof linking.others_are_not_linked(
-    changes,
+    sensitive,
     others,
-    runs.find_groups(events, actions),
+    runs.group_by_object(events, actions),
     events,
     actions,
   )
-  changes + others
+  sensitive + others
 }
 
 fn clause_for(group: [Size], events: [Event]) -> Clause {

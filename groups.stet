@@ -74,16 +74,3 @@ pub spec fn is_grouping(groups: [List<Size>], events: [Event], actions: Map<Text
     times_in(groups, position) == Int(is_sensitive_at(position, events, actions))
   }
 }
-
-// Returns, for each event, the index of the last group that has it, or else -1.
-pub fn labels_for(groups: [List<Size>], event_count: Size) -> List<Int> {
-  proved require are_positions(groups, event_count)
-  claim result.size == event_count and every label in result { label < groups.size }
-
-  var labels = List.filled(event_count, -1)
-  for index, group in groups {
-    for position in group { labels[position] = index }
-  }
-
-  labels
-}

@@ -68,5 +68,5 @@ pub fn groups_by_object(events: [Event]) -> List<List<Size>> {
   // `summarize` refuses an unknown action before it groups anything.
   require events.all(event => sample_actions().has(event.action))
 
-  runs.find_groups(events, sample_actions())
+  runs.group_by_object(events, sample_actions())
 }

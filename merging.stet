@@ -2,7 +2,7 @@
 // runs.stet merges groups that share no object, and this finds those that follow each other on one.
 
 import ./activity { Action, Event }
-import ./groups { are_positions, is_grouping, labels_for }
+import ./groups { are_positions, is_grouping }
 import ./runs
 import ./timeline { Timeline }
 
@@ -20,8 +20,10 @@ pub fn fully_merged(
   loop {
     decreases proposed.size
 
-    groups = runs.find_groups(events, actions, labels_for(proposed, events.size))
+    groups = runs.regroup(proposed, events, actions)
     merged = merge_neighbors(groups, timeline, events)
+
+    // Stop when nothing merges. Counting `proposed` too is how the prover sees that this ends.
     if merged.size >= min(groups.size, proposed.size) { return groups }
     proposed = merged
   }

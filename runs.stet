@@ -1,4 +1,4 @@
-// Groups the events of order-sensitive actions.
+// Makes groups of order-sensitive events that one clause can tell, by object or as proposed.
 //
 // A run is an object's consecutive events with one action, up to where somebody repeats it after
 // somebody else. Runs with the same action and actors are merged, so long as nothing else happens
@@ -7,7 +7,8 @@
 part proofs/runs
 
 import ./activity { Action, Event }
-import ./groups { has_event, is_group, is_sensitive_at, times_in }
+import ./group_index { GroupIndex }
+import ./groups { are_positions, has_event, is_group, is_grouping, is_sensitive_at, times_in }
 import ./max_tree { MaxTree }
 import ./rules { takes_nothing_back }
 
@@ -21,56 +22,66 @@ type Run { positions: List<Size>, span: Span, quiet: Span }
 // Only runs with the same action and the same actors can be merged.
 type Kind = (Text, List<Text>)
 
-// Splits the events of order-sensitive actions into groups, each of which is a rising list of
-// positions. The other events are left out, but can still come between these.
-//
-// To propose a grouping, give each event a label. Events with one label stay together if one clause
-// can tell them, and those with different labels only merge as runs on different objects do. The
-// groups are sound whatever the labels are.
-pub fn find_groups(
-  events: [Event],
-  actions: Map<Text, Action>,
-  labels: [Int] = [],
-) -> List<List<Size>> {
+// Returns the order-sensitive events in groups, each of which is a rising list of positions. The
+// other events are left out, but can still come between these.
+pub fn group_by_object(events: [Event], actions: Map<Text, Action>) -> List<List<Size>> {
   proved require every event in events { actions.has(event.action) }
-  proved require labels.size == 0 or labels.size == events.size
-  claim every group in result { is_group(group, events) }
+  claim is_grouping(result, events, actions)
 
-  claim every position: Size {
-    times_in(result, position) == Int(is_sensitive_at(position, events, actions))
-  }
-
+  runs = runs_in(events, (_, _) => true)
+  kinds = sensitive_by_kind(runs, events, actions).into_list()
   var groups = List<List<Size>>()
-  kinds = sensitive_runs_by_kind(events, actions, labels).into_list()
-  for index, (kind, runs) in kinds {
+  for index, (kind, alike) in kinds {
     invariant every position: Size {
       times_in(groups, position) == kinds[..index].sum(entry => times_in_runs(entry.1, position))
     }
 
-    if labels.is_empty() {
-      groups.append(groups_for(runs, proof_only(events), proof_only(kind)))
-    } else {
-      proposed = merged_by_label(runs, labels, proof_only(events), proof_only(kind))
-      groups.append(groups_for(proposed, proof_only(events), proof_only(kind)))
-    }
+    groups.append(groups_for(alike, proof_only(events), proof_only(kind)))
   }
 
   groups
 }
 
-fn sensitive_runs_by_kind(
+// Makes the proposed groups, as far as one clause can tell each, so the result is sound whatever is
+// proposed. It then merges those that share no object, as `group_by_object` does.
+pub fn regroup(
+  proposed: [List<Size>],
   events: [Event],
   actions: Map<Text, Action>,
-  labels: [Int],
+) -> List<List<Size>> {
+  proved require every event in events { actions.has(event.action) }
+  proved require are_positions(proposed, events.size)
+  claim is_grouping(result, events, actions)
+
+  in_proposed = GroupIndex.of(proposed, events.size)
+  runs = runs_in(events, (a, b) => in_proposed.find(a) == in_proposed.find(b))
+  kinds = sensitive_by_kind(runs, events, actions).into_list()
+  var groups = List<List<Size>>()
+  for index, (kind, alike) in kinds {
+    invariant every position: Size {
+      times_in(groups, position) == kinds[..index].sum(entry => times_in_runs(entry.1, position))
+    }
+
+    as_proposed = merged_within(in_proposed, alike, proof_only(events), proof_only(kind))
+    groups.append(groups_for(as_proposed, proof_only(events), proof_only(kind)))
+  }
+
+  groups
+}
+
+fn sensitive_by_kind(
+  take runs: List<Run>,
+  events: [Event],
+  actions: Map<Text, Action>,
 ) -> Map<Kind, List<Run>> {
   proved require every event in events { actions.has(event.action) }
-  claim every kind, runs in result { are_of_kind(runs, events, kind) }
+  proved require are_runs_of(runs, events)
+  claim every kind, alike in result { are_of_kind(alike, events, kind) }
   claim every position: Size {
     times_in_kinds(result, position) == Int(is_sensitive_at(position, events, actions))
   }
 
   var runs_by_kind = Map<Kind, List<Run>>()
-  runs = runs_in(events, labels)
   spec all = runs
   for index, run in take runs {
     invariant every kind, alike in runs_by_kind { are_of_kind(alike, events, kind) }
@@ -112,35 +123,37 @@ fn groups_for(
   merged(runs, events, kind).map(run => run.positions.sorted())
 }
 
-// Merges the runs that have the same label. They're given and returned in the order that they
+// Merges the runs within each proposed group. They're given and returned in the order that they
 // start.
-fn merged_by_label(
+fn merged_within(
+  proposed: GroupIndex,
   runs: [Run],
-  labels: [Int],
   events: ProofOnly<List<Event>>,
   kind: ProofOnly<Kind>,
 ) -> List<Run> {
-  proved require are_of_kind(runs, events, kind) and labels.size == events.size
+  proved require are_of_kind(runs, events, kind)
   claim are_of_kind(result, events, kind)
   claim every position: Size {
     times_in_runs(result, position) == times_in_runs(runs, position)
   }
 
-  by_label = runs.sorted_by(run => labels[run.span.first])
+  // Any that weren't proposed go last.
+  by_group = runs.sorted_by(run => proposed.find(run.span.first) else proposed.group_count)
   var groups = List<Run>(), start = 0
-  for index, run in by_label {
+  for index, run in by_group {
     invariant are_of_kind(groups, events, kind)
       and 0 <= start <= index
-      and (index < by_label.size or start == index)
+      and (index < by_group.size or start == index)
     invariant every position: Size {
-      times_in_runs(groups, position) == times_in_runs(by_label[..start], position)
+      times_in_runs(groups, position) == times_in_runs(by_group[..start], position)
     }
 
-    if by_label.get(index + 1) is some(next) and labels[next.span.first] == labels[run.span.first] {
+    if by_group.get(index + 1) is some(next)
+        and proposed.find(next.span.first) == proposed.find(run.span.first) {
       continue
     }
 
-    groups.append(merged(by_label[start..index + 1], events, kind))
+    groups.append(merged(by_group[start..index + 1], events, kind))
     start = index + 1
   }
 
@@ -148,12 +161,10 @@ fn merged_by_label(
   groups
 }
 
-// Returns the runs of every action, in the order that they start.
-fn runs_in(events: [Event], labels: [Int]) -> List<Run> {
-  claim every run in result { is_single(run, events, events.size) }
-  claim every position: Size {
-    times_in_runs(result, position) == Int(position < events.size)
-  }
+// Returns the runs of every action, in the order that they start. A run also ends between two
+// positions for which `may_share` is false.
+fn runs_in(events: [Event], may_share: fn(Int, Int) -> Bool) -> List<Run> {
+  claim are_runs_of(result, events)
 
   var runs = List<Run>(), latest_run = Map<Text, Size>()
 
@@ -183,7 +194,7 @@ fn runs_in(events: [Event], labels: [Int]) -> List<Run> {
       edit run = runs[index]
       last = events[run.span.last]
       if last.action == event.action
-          and labels.get(run.span.last) == labels.get(position)
+          and may_share(run.span.last, position)
           and not overtaken.has((index, event.actor)) {
         if last.actor != event.actor { overtaken.add((index, last.actor)) }
         run.positions.push(position)

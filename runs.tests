@@ -1,11 +1,17 @@
 import ./helpers { events_of, sample_actions }
 
-fn groups(text: Str, labels: [Int] = []) -> List<List<Size>> {
+fn groups(text: Str) -> List<List<Size>> {
   // `summarize` refuses an unknown action before it groups anything.
   require events_of(text).all(event => sample_actions().has(event.action))
-  require labels.is_empty() or labels.size == events_of(text).size
 
-  find_groups(events_of(text), sample_actions(), labels).sorted()
+  group_by_object(events_of(text), sample_actions()).sorted()
+}
+
+fn regrouped(text: Str, proposed: [List<Size>]) -> List<List<Size>> {
+  require events_of(text).all(event => sample_actions().has(event.action))
+  require proposed.all(group => group.all(position => position < events_of(text).size))
+
+  regroup(proposed, events_of(text), sample_actions()).sorted()
 }
 
 test "consecutive events on an object are merged, whoever did them" {
@@ -51,15 +57,16 @@ test "a run can join an earlier group when the latest is cut off" {
   expect groups("Ana close a, Cy like b, Ana close b, Cy like b, Ana close c") == [[0, 4], [2]]
 }
 
-test "events with one label stay together" {
-  expect groups("Ana close a, Ana close b, Ben close b", [0, 0, 1]) == [[0, 1], [2]]
-  expect groups("Ana close a, Ana close b, Cy like b, Ana close c", [0, 1, 2, 0]) == [[0, 3], [1]]
+test "events that are proposed together stay together" {
+  expect regrouped("Ana close a, Ana close b, Ben close b", [[0, 1], [2]]) == [[0, 1], [2]]
+  expect regrouped("Ana close a, Ana close b, Cy like b, Ana close c", [[0, 3], [1], [2]])
+    == [[0, 3], [1]]
 }
 
-test "objects with the same actors are merged, whatever their labels" {
-  expect groups("Ana close a, Ana close b", [0, 1]) == [[0, 1]]
+test "objects with the same actors are merged, though they're proposed apart" {
+  expect regrouped("Ana close a, Ana close b", [[0], [1]]) == [[0, 1]]
 }
 
-test "a label can't make a group that isn't true" {
-  expect groups("Ana close a, Ben close b, Ben reopen b", [0, 0, 0]) == [[0], [1], [2]]
+test "a proposal can't make a group that isn't true" {
+  expect regrouped("Ana close a, Ben close b, Ben reopen b", [[0, 1, 2]]) == [[0], [1], [2]]
 }

@@ -1,68 +1,87 @@
-// Groups the events of order-sensitive actions, so that people's batches don't fall to pieces.
+// Proposes grouping by turn wherever grouping by object breaks people's turns up.
 //
-// runs.stet groups them by object, which makes a clause for each mix of people. Where that takes
-// more clauses than those people took turns, this tries grouping by turn instead. A turn is one
-// person's events with one action, during which nothing else happens to their objects.
+// A turn is one person's events with one action, during which nothing else happens to their
+// objects. A cluster is two or more turns that overlap, by following each other on objects.
 //
 // This only proposes groups, and runs.stet makes them. So a mistake here can't make a clause
 // untrue.
 
 import ./activity { Action, Event }
-import ./groups { are_positions, is_grouping, labels_for }
-import ./linking
-import ./merging { fully_merged }
-import ./runs
+import ./group_index { GroupIndex }
+import ./groups { are_positions }
 import ./timeline { Timeline }
 
-// Splits the events of order-sensitive actions into groups, each of which is a rising list of
-// positions.
-pub fn find_groups(events: [Event], actions: Map<Text, Action>) -> List<List<Size>> {
+// Returns the same events as `by_object`, with each turn that it breaks up as a group of its own.
+// Returns none if it breaks none up.
+pub fn propose(
+  by_object: [List<Size>],
+  timeline: Timeline,
+  events: [Event],
+  actions: Map<Text, Action>,
+) -> List<List<Size>>? {
   proved require every event in events { actions.has(event.action) }
-  claim is_grouping(result, events, actions)
-  claim linking.only_regroups_to_save(result, runs.find_groups(events, actions), events, actions)
+  proved require are_positions(by_object, events.size) and timeline.next.size == events.size
+  claim if result is some(groups) { are_positions(groups, events.size) }
 
-  groups = runs.find_groups(events, actions)
-  if groups.size <= 2 { return groups }  // That's no more than the fewest turns that can overlap.
+  var proposed = copy by_object, has_turns = false
+  for is_wanted in scopes_for(events, actions) {
+    invariant are_positions(proposed, events.size)
 
-  // A turn that's added to the proposal takes its events from the groups before it.
-  timeline = Timeline.of(events)
-  is_change = events.map(event => actions[event.action].is_order_sensitive)
-  var proposed = groups
-  proposed.append(broken_up(turns_in(is_change, timeline, events), proposed, timeline))
-
-  // If Ana also approved Z, an edit to Z ends her turn, but it mustn't break up her batch of other
-  // objects. So look again at just the objects whose events are all order-sensitive.
-  var busy_objects = Set<Str>()
-  for position, event in events {
-    if not is_change[position] { busy_objects.add(event.object) }
+    turns = broken_up(turns_in(is_wanted, timeline, events), proposed, timeline)
+    if turns.is_empty() { continue }
+    proposed = with_turns(proposed, turns, events.size)
+    has_turns = true
   }
 
-  is_quiet = events.map(event => not busy_objects.has(event.object))
-  if is_quiet != is_change {
-    proposed.append(broken_up(turns_in(is_quiet, timeline, events), proposed, timeline))
-  }
-
-  if proposed.size == groups.size { return groups }
-
-  // The groups that turns were taken from may have other events too, and then they stay. So only a
-  // whole linked set shows whether anything was saved.
-  linking.choose(groups, fully_merged(proposed, timeline, events, actions), events, actions)
+  if has_turns { proposed } else { none }
 }
 
-// Returns the overlapping turns that are spread over more groups than there are turns.
+// A scope marks the events among which to look for turns. The first has all the order-sensitive
+// ones. But if Ana also approved Z, an edit to Z ends her turn, and that mustn't break up her batch
+// of other objects. So a second leaves out every object that has an event such as that edit.
+fn scopes_for(events: [Event], actions: Map<Text, Action>) -> List<List<Bool>> {
+  proved require every event in events { actions.has(event.action) }
+  claim every scope in result { scope.size == events.size }
+
+  is_change = events.map(event => actions[event.action].is_order_sensitive)
+  var with_other_events = Set<Str>()
+  for position, event in events {
+    if not is_change[position] { with_other_events.add(event.object) }
+  }
+
+  has_only_changes = events.map(event => not with_other_events.has(event.object))
+  if has_only_changes == is_change { [is_change] } else { [is_change, has_only_changes] }
+}
+
+// Returns the turns of each cluster that's spread over more groups than it has turns.
 fn broken_up(turns: [List<Size>], groups: [List<Size>], timeline: Timeline) -> List<List<Size>> {
   proved require are_positions(turns, timeline.next.size)
     and are_positions(groups, timeline.next.size)
   claim are_positions(result, timeline.next.size)
 
-  group_of = labels_for(groups, timeline.next.size)
+  in_groups = GroupIndex.of(groups, timeline.next.size)
   var broken = List<List<Size>>()
-  for linked in overlapping(turns, timeline) {
-    spread_over = Set.of(linked.flat_map(turn => turn.map(position => group_of[position])))
-    if spread_over.size > linked.size { broken.extend(linked) }
+  for cluster in clusters_of(turns, timeline) {
+    spread_over = Set.of(cluster.flat_map(turn => turn.map(position => in_groups.find(position))))
+    if spread_over.size > cluster.size { broken.extend(cluster) }
   }
 
   broken
+}
+
+// Takes the turns' events out of the groups, and adds each turn as a group.
+fn with_turns(
+  take groups: List<List<Size>>,
+  take turns: List<List<Size>>,
+  event_count: Size,
+) -> List<List<Size>> {
+  proved require are_positions(groups, event_count) and are_positions(turns, event_count)
+  claim are_positions(result, event_count)
+
+  in_turns = GroupIndex.of(turns, event_count)
+  for edit group in groups { group.retain(position => in_turns.find(position) is none) }
+  groups.retain(group => not group.is_empty())
+  groups + turns
 }
 
 // Splits the wanted events into turns. A turn is only cut at a point where something else happens
@@ -113,34 +132,34 @@ fn end_before(end: Size, edit open: Deque<Size>, edit turns: List<List<Size>>) {
   if not turn.is_empty() { turns.push(turn) }
 }
 
-// Returns each set of two or more turns that are linked by following each other on objects.
-fn overlapping(turns: [List<Size>], timeline: Timeline) -> List<List<List<Size>>> {
+// A turn that overlaps no other is in no cluster.
+fn clusters_of(turns: [List<Size>], timeline: Timeline) -> List<List<List<Size>>> {
   proved require are_positions(turns, timeline.next.size)
-  claim every linked in result { are_positions(linked, timeline.next.size) }
+  claim every cluster in result { are_positions(cluster, timeline.next.size) }
 
-  turn_of = labels_for(turns, timeline.next.size)
-  var sets = List<List<List<Size>>>(), is_seen = List.filled(turns.size, false)
+  in_turns = GroupIndex.of(turns, timeline.next.size)
+  var clusters = List<List<List<Size>>>(), is_seen = List.filled(turns.size, false)
   for start in 0..turns.size {
     if is_seen[start] { continue }
     is_seen[start] = true
-    var linked = List<List<Size>>(), waiting: List<Size> = [start]
+    var cluster = List<List<Size>>(), waiting: List<Size> = [start]
     while waiting.pop() is some(index) {
       decreases waiting.size + is_seen.count(seen => not seen)
 
-      linked.push(turns[index])
+      cluster.push(turns[index])
       spec left = waiting.size + is_seen.count(seen => not seen)
       for neighbor in turns[index].flat_map(own => [timeline.previous[own], timeline.next[own]]) {
         invariant waiting.size + is_seen.count(seen => not seen) == left
 
-        if turn_of.get(neighbor) is some(other) and other >= 0 and not is_seen[other] {
+        if in_turns.find(neighbor) is some(other) and not is_seen[other] {
           is_seen[other] = true
           waiting.push(other)
         }
       }
     }
 
-    if linked.size > 1 { sets.push(linked) }
+    if cluster.size > 1 { clusters.push(cluster) }
   }
 
-  sets
+  clusters
 }

@@ -34,6 +34,12 @@ spec fn is_single(run: Run, events: [Event], end: Int) -> Bool {
     }
 }
 
+// Each event is in exactly one of these runs, and none has been merged.
+spec fn are_runs_of(runs: [Run], events: [Event]) -> Bool {
+  (every run in runs { is_single(run, events, events.size) })
+    and every position: Size { times_in_runs(runs, position) == Int(position < events.size) }
+}
+
 // The set has each of the run's actors whom somebody else followed in it.
 spec fn has_overtaken(
   overtaken: Set<(Size, Text)>,
