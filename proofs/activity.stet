@@ -1,52 +1,6 @@
-// Carries what's proved of the groups and the ranking over to the summary.
+// Carries what's proved of the sentences and the ranking over to the summary.
 
 part of activity
-
-spec fn can_tell(events: [Event], actions: Map<Text, Action>, options: Options) -> Bool {
-  every event in events {
-    actions.has(event.action)
-      and english.has_name(event.actor, options)
-      and english.has_name(event.object, options)
-  }
-}
-
-spec fn can_be_told(group: [Size], events: [Event], actions: Map<Text, Action>) -> Bool {
-  is_complete(group, events)
-    and is_ascending(group)
-    and if is_sensitive_at(group[0], events, actions) {
-      is_unbroken(group, events) and rules.takes_nothing_back(group, events)
-    }
-}
-
-// How many times the sentences have this position.
-spec fn times_told(sentences: [Sentence], position: Size) -> Int {
-  sentences.sum(sentence => sentence.events.count_of(position))
-}
-
-// These are the events of these sentences, in any order.
-spec fn are_events_of(positions: [Size], sentences: [Sentence]) -> Bool {
-  (every position: Size {
-    positions.count_of(position) == times_told(sentences, position)
-  })
-    and (every position in positions {
-      any sentence in sentences { sentence.events.has(position) }
-    })
-    and every sentence in sentences { sentence.events.size == 0 or positions.size > 0 }
-}
-
-proof fn sorting_keeps_events(positions: [Size], sentences: [Sentence]) {
-  spec joined = sentences.flat_map(sentence => sentence.events)
-
-  require is_permutation(positions, joined)
-
-  claim are_events_of(positions, sentences)
-
-  prove every position: Size {
-    positions.count_of(position) == times_told(sentences, position)
-  } by {
-    times_told_counts(sentences, position)
-  }
-}
 
 proof fn nothing_is_lost(
   all: [Sentence],
@@ -75,11 +29,6 @@ proof fn nothing_is_lost(
   }
 
   has_each_position_once(told + counted, event_count)
-}
-
-proof fn times_told_counts(sentences: [Sentence], position: Size) {
-  claim sentences.flat_map(sentence => sentence.events).count_of(position)
-    == times_told(sentences, position)
 }
 
 proof fn range_has_each_once(end: Int, position: Int) {
@@ -235,5 +184,135 @@ proof fn spare_room_is_fair(
   claim if not ranking.can_skip_all(all, actions, skipped)
       or (every sentence in left_out { rules.is_own(sentence, skipped) }) {
     rules.may_leave_room(summary, events, actions, skipped)
+  }
+}
+
+proof fn clauses_are_kept(
+  found: [Clause],
+  all: [Sentence],
+  told: [Sentence],
+  left_out: [Sentence],
+) {
+  require are_clauses_of(found, all) and is_permutation(told + left_out, all)
+
+  claim if left_out.size == 0 { are_clauses_of(found, told) }
+}
+
+// No event is told twice, so two clauses share none.
+proof fn clauses_are_apart(clauses: [Clause], i: Int, j: Int) {
+  require 0 <= i < j < clauses.size
+  require every position: Size { times_in_clauses(clauses, position) <= 1 }
+
+  claim every position in clauses[i].events { not clauses[j].events.has(position) }
+}
+
+// If the newer clause had the earlier event on some object, it would interrupt the older one.
+proof fn older_clause_happened_before(
+  actors: [Text],
+  older: Clause,
+  newer: Clause,
+  events: [Event],
+  actions: Map<Text, Action>,
+) {
+  require rules.is_faithful_clause(actors, older, events, actions)
+  require newer.events.size > 0
+    and is_ascending(newer.events)
+    and older.events[0] <= newer.events[0]
+  require every position in older.events { not newer.events.has(position) }
+
+  claim rules.happened_before(older.events, newer.events, events, actions)
+
+  prove every a in older.events {
+    every b in newer.events {
+      if rules.may_undo(a, b, events, actions) {
+        older.events[0] < b and rules.is_uninterrupted(older.objects, older.events, events)
+      }
+    }
+  }
+}
+
+proof fn sentence_keeps_time_order(
+  sentence: Sentence,
+  events: [Event],
+  actions: Map<Text, Action>,
+) {
+  spec clauses = rules.clauses_of(sentence)
+
+  require rules.is_faithful(sentence, events, actions) and rules.is_oldest_first(sentence)
+  require every position: Size { sentence.events.count_of(position) <= 1 }
+
+  claim rules.keeps_time_order_within(sentence, events, actions)
+
+  prove every position: Size { times_in_clauses(clauses, position) <= 1 } by {
+    clause_events_add_up(clauses, position)
+  }
+
+  prove every j in 0..clauses.size {
+    every i in 0..j {
+      rules.happened_before(clauses[i].events, clauses[j].events, events, actions)
+    }
+  } by {
+    clauses_are_apart(clauses, i, j)
+    older_clause_happened_before(sentence.actors, clauses[i], clauses[j], events, actions)
+  }
+}
+
+proof fn clauses_keep_time_order(
+  sentences: [Sentence],
+  events: [Event],
+  actions: Map<Text, Action>,
+  options: Options,
+) {
+  require every sentence in sentences { is_sound(sentence, events, actions, options) }
+  require every position: Size { times_told(sentences, position) <= 1 }
+
+  claim every sentence in sentences {
+    rules.keeps_time_order_within(sentence, events, actions)
+  } by {
+    sentence_keeps_time_order(sentence, events, actions)
+  }
+}
+
+proof fn given_clauses_add_up(sentences: [Sentence], clause: Clause) {
+  claim sentences.flat_map(sentence => rules.clauses_of(sentence)).count_of(clause)
+    == rules.times_given(sentences, clause)
+
+  if sentences.size > 0 {
+    given_clauses_add_up(sentences[..sentences.size - 1], clause)
+  }
+}
+
+proof fn told_groups_only_save(
+  found: [Clause],
+  told: [Sentence],
+  by_object: [List<Size>],
+  events: [Event],
+  actions: Map<Text, Action>,
+) {
+  require linking.only_regroups_to_save(
+    found.map(clause => clause.events),
+    by_object,
+    events,
+    actions,
+  )
+
+  claim if are_clauses_of(found, told) {
+    linking.only_regroups_to_save(rules.groups_told(told), by_object, events, actions)
+  }
+
+  if are_clauses_of(found, told) {
+    given = told.flat_map(sentence => rules.clauses_of(sentence))
+    prove every clause: Clause { given.count_of(clause) == rules.times_given(told, clause) } by {
+      given_clauses_add_up(told, clause)
+    }
+
+    prove is_permutation(given, found)
+    linking.order_is_ignored(
+      found.map(clause => clause.events),
+      rules.groups_told(told),
+      by_object,
+      events,
+      actions,
+    )
   }
 }

@@ -1,9 +1,17 @@
-// Carries what's proved of the groups over to clauses, and then to the sentences that tell them.
+// The terms that say what clauses.stet finds.
 
-part of activity
+part of clauses
+
+spec fn can_be_told(group: [Size], events: [Event], actions: Map<Text, Action>) -> Bool {
+  is_complete(group, events)
+    and is_ascending(group)
+    and if is_sensitive_at(group[0], events, actions) {
+      is_unbroken(group, events) and rules.takes_nothing_back(group, events)
+    }
+}
 
 // The action and objects are just those of the clause's events.
-spec fn has_ids_of_its_events(clause: Clause, events: [Event]) -> Bool {
+pub spec fn has_ids_of_its_events(clause: Clause, events: [Event]) -> Bool {
   clause.objects.all_distinct(id => id)
     and 0 < clause.objects.size <= clause.events.size
     and (every position in clause.events {
@@ -16,491 +24,15 @@ spec fn has_ids_of_its_events(clause: Clause, events: [Event]) -> Bool {
     }
 }
 
-spec fn is_clause(clause: Clause, events: [Event], actions: Map<Text, Action>) -> Bool {
+pub spec fn is_clause(clause: Clause, events: [Event], actions: Map<Text, Action>) -> Bool {
   can_be_told(clause.events, events, actions) and has_ids_of_its_events(clause, events)
 }
 
-spec fn are_actors_of(actors: [Text], positions: [Size], events: [Event]) -> Bool {
-  actors.all_distinct(id => id)
-    and (every position in positions {
-      position < events.size and actors.has(events[position].actor)
-    })
-    and every actor in actors {
-      any position in positions { events[position].actor == actor }
-    }
-}
-
-spec fn times_in_clauses(clauses: [Clause], position: Size) -> Int {
+pub spec fn times_in_clauses(clauses: [Clause], position: Size) -> Int {
   clauses.sum(clause => clause.events.count_of(position))
 }
 
-spec fn clause_of(single: Sentence) -> Clause {
-  Clause { action: single.action, objects: single.objects, events: single.events }
-}
-
-spec fn is_single(
-  single: Sentence,
-  events: [Event],
-  actions: Map<Text, Action>,
-  options: Options,
-) -> Bool {
-  single.joined.size == 0
-    and is_ascending(single.events)
-    and has_ids_of_its_events(clause_of(single), events)
-    and are_actors_of(single.actors, single.events, events)
-    and rules.is_faithful_clause(single.actors, clause_of(single), events, actions)
-    and single.text == english.sentence_text(single.actors, [clause_of(single)], actions, options)
-}
-
-// All that `summarize` needs of a sentence by itself.
-spec fn is_sound(
-  sentence: Sentence,
-  events: [Event],
-  actions: Map<Text, Action>,
-  options: Options,
-) -> Bool {
-  rules.is_faithful(sentence, events, actions)
-    and rules.is_oldest_first(sentence)
-    and rules.varies_its_actions(sentence, actions)
-    and rules.clauses_of(sentence).size <= options.max_clauses
-    and english.is_worded(sentence, actions, options)
-    and ranking.can_rank(sentence, actions)
-}
-
-// The two lists have the same events and the same clauses.
-spec fn tell_the_same(a: [Sentence], b: [Sentence]) -> Bool {
-  (every position: Size { times_told(a, position) == times_told(b, position) })
-    and every clause: Clause { rules.times_given(a, clause) == rules.times_given(b, clause) }
-}
-
-spec fn are_clauses_of(clauses: [Clause], sentences: [Sentence]) -> Bool {
-  every clause: Clause {
-    rules.times_given(sentences, clause) == clauses.count_of(clause)
-  }
-}
-
-spec fn are_sorted_clauses_of(clauses: [Clause], singles: [Sentence]) -> Bool {
-  clauses.size == singles.size
-    and is_permutation(clauses, singles.map(single => clause_of(single)))
-    and (every clause in clauses { clause.events.size > 0 })
-    and every j in 0..clauses.size {
-      every i in 0..j { clauses[i].events[0] <= clauses[j].events[0] }
-    }
-}
-
-spec fn are_events_in(positions: [Size], clauses: [Clause]) -> Bool {
-  is_ascending(positions)
-    and is_permutation(positions, clauses.flat_map(clause => clause.events))
-    and positions.size == clauses.sum(clause => clause.events.size)
-    and (every position: Size {
-      positions.count_of(position) == times_in_clauses(clauses, position)
-    })
-    and (every position in positions {
-      any clause in clauses { clause.events.has(position) }
-    })
-    and every clause in clauses {
-      every position in clause.events { positions.has(position) }
-    }
-}
-
-proof fn clause_is_faithful(
-  actors: [Text],
-  clause: Clause,
-  events: [Event],
-  actions: Map<Text, Action>,
-) {
-  require is_clause(clause, events, actions) and are_actors_of(actors, clause.events, events)
-  require actions.has(clause.action)
-
-  claim rules.is_faithful_clause(actors, clause, events, actions)
-
-  prove rules.is_true(actors, clause, events)
-}
-
-proof fn sorting_keeps_clause_events(positions: [Size], clauses: [Clause]) {
-  spec joined = clauses.flat_map(clause => clause.events)
-
-  require is_permutation(positions, joined) and is_ascending(positions)
-
-  claim are_events_in(positions, clauses)
-
-  prove every position: Size {
-    joined.count_of(position) == times_in_clauses(clauses, position)
-  } by {
-    clause_events_add_up(clauses, position)
-  }
-
-  clause_sizes_add_up(clauses)
-}
-
-proof fn clause_events_add_up(clauses: [Clause], position: Size) {
+pub proof fn clause_events_add_up(clauses: [Clause], position: Size) {
   claim clauses.flat_map(clause => clause.events).count_of(position)
     == times_in_clauses(clauses, position)
-}
-
-proof fn clause_sizes_add_up(clauses: [Clause]) {
-  claim clauses.flat_map(clause => clause.events).size == clauses.sum(clause => clause.events.size)
-}
-
-proof fn batches_have_singles(
-  batches: [List<Sentence>],
-  in_order: [Sentence],
-  singles: [Sentence],
-) {
-  require is_permutation(batches.flat_map(batch => batch), in_order)
-    and is_permutation(in_order, singles)
-
-  claim is_permutation(batches.flat_map(batch => batch), singles)
-  claim every batch in batches {
-    every single in batch { singles.has(single) }
-  }
-}
-
-proof fn batches_are_all_told(
-  sentences: [Sentence],
-  batches: [List<Sentence>],
-  singles: [Sentence],
-) {
-  spec joined = batches.flat_map(batch => batch)
-
-  require is_permutation(joined, singles) and sentences.size == batches.size
-  require every i in 0..batches.size { tell_the_same([sentences[i]], batches[i]) }
-
-  claim tell_the_same(sentences, singles)
-
-  prove every position: Size {
-    times_told(sentences, position) == times_told(singles, position)
-  } by {
-    sum_by_pieces(joined, batches, single => single.events.count_of(position))
-  }
-
-  prove every clause: Clause {
-    rules.times_given(sentences, clause) == rules.times_given(singles, clause)
-  } by {
-    sum_by_pieces(joined, batches, single => rules.clauses_of(single).count_of(clause))
-    prove every i in 0..batches.size {
-      rules.clauses_of(sentences[i]).count_of(clause) == rules.times_given(batches[i], clause)
-    }
-  }
-}
-
-// Sorting leaves each clause the clause of some single, and each single's clause among them.
-proof fn clauses_match_singles(clauses: [Clause], batch: [Sentence]) {
-  require are_sorted_clauses_of(clauses, batch)
-
-  claim every clause in clauses {
-    any single in batch { clause == clause_of(single) }
-  }
-
-  claim every single in batch { clauses.has(clause_of(single)) }
-}
-
-proof fn batch_can_be_worded(
-  batch: [Sentence],
-  clauses: [Clause],
-  positions: [Size],
-  events: [Event],
-  actions: Map<Text, Action>,
-  options: Options,
-) {
-  require can_tell(events, actions, options) and batch.size > 0
-  require every single in batch { is_single(single, events, actions, options) }
-  require are_sorted_clauses_of(clauses, batch) and are_events_in(positions, clauses)
-
-  claim positions.size > 0 and every position in positions { position < events.size }
-  claim phrases.can_word(clauses, actions, options)
-}
-
-proof fn actors_can_be_listed(
-  actors: [Text],
-  positions: [Size],
-  events: [Event],
-  actions: Map<Text, Action>,
-  options: Options,
-) {
-  require can_tell(events, actions, options)
-    and positions.size > 0
-    and are_actors_of(actors, positions, events)
-
-  claim phrases.can_list(actors, options)
-}
-
-// The sentence has the batch's clauses, and takes its other fields from them.
-spec fn is_built_from(sentence: Sentence, batch: [Sentence]) -> Bool {
-  batch.size > 0
-    and are_sorted_clauses_of(sentence.joined, batch)
-    and are_events_in(sentence.events, sentence.joined)
-    and sentence.action == sentence.joined[0].action
-    and sentence.objects == sentence.joined[0].objects
-}
-
-proof fn joined_has_events_of(sentence: Sentence, batch: [Sentence]) {
-  require is_built_from(sentence, batch)
-
-  claim every position in sentence.events {
-    any single in batch { single.events.has(position) }
-  }
-
-  claim every single in batch {
-    every position in single.events { sentence.events.has(position) }
-  }
-
-  claim any single in batch {
-    single.action == sentence.action and single.objects == sentence.objects
-  }
-}
-
-proof fn joined_holds_together(
-  sentence: Sentence,
-  batch: [Sentence],
-  events: [Event],
-  actions: Map<Text, Action>,
-) {
-  require is_built_from(sentence, batch) and joining.is_batch(batch, events, actions)
-  require every single in batch { has_ids_of_its_events(clause_of(single), events) }
-
-  claim rules.holds_together(sentence, events, actions)
-  claim if ranking.is_sensitive(sentence, actions) {
-    every single in batch { rules.have_same_ids(single.objects, sentence.objects) }
-  }
-
-  joined_has_events_of(sentence, batch)
-  prove actions.has(sentence.action)
-  prove ranking.importance(sentence, actions) == ranking.importance(batch[0], actions)
-  prove ranking.is_sensitive(sentence, actions) == ranking.is_sensitive(batch[0], actions)
-  prove sentence.events.has(batch[0].events[0])
-  if ranking.is_sensitive(sentence, actions) {
-    prove rules.have_same_ids(sentence.objects, batch[0].objects)
-    prove rules.is_uninterrupted(sentence.objects, sentence.events, events)
-  }
-}
-
-proof fn joined_has_actors_of(sentence: Sentence, batch: [Sentence], events: [Event]) {
-  require is_built_from(sentence, batch) and are_actors_of(sentence.actors, sentence.events, events)
-  require every single in batch {
-    are_actors_of(single.actors, single.events, events)
-      and rules.have_same_ids(single.actors, batch[0].actors)
-  }
-
-  claim every single in batch { rules.have_same_ids(single.actors, sentence.actors) }
-
-  joined_has_events_of(sentence, batch)
-  prove every actor in sentence.actors { batch[0].actors.has(actor) }
-}
-
-proof fn order_of_actors_is_ignored(
-  a: [Text],
-  b: [Text],
-  clause: Clause,
-  events: [Event],
-  actions: Map<Text, Action>,
-) {
-  require rules.have_same_ids(a, b) and rules.is_faithful_clause(a, clause, events, actions)
-
-  claim rules.is_faithful_clause(b, clause, events, actions)
-}
-
-// An order-sensitive batch is already oldest first, so sorting leaves its neighbors as they are.
-proof fn joined_is_varied(clauses: [Clause], batch: [Sentence]) {
-  require are_sorted_clauses_of(clauses, batch) and joining.is_varied(batch)
-
-  claim every i in 1..clauses.size { clauses[i - 1].action != clauses[i].action }
-
-  permutation_sorted(
-    batch.map(single => clause_of(single)),
-    clauses,
-    (a, b) => (a.events.first() else 0) < (b.events.first() else 0),
-  )
-}
-
-proof fn joined_is_sound(
-  sentence: Sentence,
-  batch: [Sentence],
-  events: [Event],
-  actions: Map<Text, Action>,
-  options: Options,
-) {
-  require is_built_from(sentence, batch) and are_actors_of(sentence.actors, sentence.events, events)
-  require joining.is_batch(batch, events, actions) and batch.size <= options.max_clauses
-  require every single in batch { is_single(single, events, actions, options) }
-  require sentence.text == english.sentence_text(sentence.actors, sentence.joined, actions, options)
-
-  claim is_sound(sentence, events, actions, options)
-
-  joined_holds_together(sentence, batch, events, actions)
-  joined_has_actors_of(sentence, batch, events)
-  clauses_match_singles(sentence.joined, batch)
-  if ranking.is_sensitive(sentence, actions) { joined_is_varied(sentence.joined, batch) }
-  prove rules.clauses_of(sentence) == sentence.joined
-  prove every single in batch {
-    rules.is_faithful_clause(sentence.actors, clause_of(single), events, actions)
-  } by {
-    order_of_actors_is_ignored(single.actors, sentence.actors, clause_of(single), events, actions)
-  }
-
-  prove every clause in sentence.joined {
-    rules.is_faithful_clause(sentence.actors, clause, events, actions)
-      and has_ids_of_its_events(clause, events)
-      and is_ascending(clause.events)
-  }
-
-  sum_le(sentence.joined, clause => clause.objects.size, clause => clause.events.size)
-}
-
-proof fn joined_tells_batch(sentence: Sentence, batch: [Sentence]) {
-  require is_built_from(sentence, batch) and every single in batch { single.joined.size == 0 }
-
-  claim tell_the_same([sentence], batch)
-
-  singles_tell_their_clauses(batch)
-  prove every position: Size {
-    times_told([sentence], position) == times_told(batch, position)
-  } by {
-    permutation_sum(
-      sentence.joined,
-      batch.map(single => clause_of(single)),
-      clause => clause.events.count_of(position),
-    )
-  }
-}
-
-proof fn singles_tell_their_clauses(singles: [Sentence]) {
-  spec clauses = singles.map(single => clause_of(single))
-
-  require every single in singles { single.joined.size == 0 }
-
-  claim are_clauses_of(clauses, singles)
-  claim every position: Size {
-    times_told(singles, position) == times_in_clauses(clauses, position)
-  }
-}
-
-proof fn clauses_are_kept(
-  found: [Clause],
-  all: [Sentence],
-  told: [Sentence],
-  left_out: [Sentence],
-) {
-  require are_clauses_of(found, all) and is_permutation(told + left_out, all)
-
-  claim if left_out.size == 0 { are_clauses_of(found, told) }
-}
-
-// No event is told twice, so two clauses share none.
-proof fn clauses_are_apart(clauses: [Clause], i: Int, j: Int) {
-  require 0 <= i < j < clauses.size
-  require every position: Size { times_in_clauses(clauses, position) <= 1 }
-
-  claim every position in clauses[i].events { not clauses[j].events.has(position) }
-}
-
-// If the newer clause had the earlier event on some object, it would interrupt the older one.
-proof fn older_clause_happened_before(
-  actors: [Text],
-  older: Clause,
-  newer: Clause,
-  events: [Event],
-  actions: Map<Text, Action>,
-) {
-  require rules.is_faithful_clause(actors, older, events, actions)
-  require newer.events.size > 0
-    and is_ascending(newer.events)
-    and older.events[0] <= newer.events[0]
-  require every position in older.events { not newer.events.has(position) }
-
-  claim rules.happened_before(older.events, newer.events, events, actions)
-
-  prove every a in older.events {
-    every b in newer.events {
-      if rules.may_undo(a, b, events, actions) {
-        older.events[0] < b and rules.is_uninterrupted(older.objects, older.events, events)
-      }
-    }
-  }
-}
-
-proof fn sentence_keeps_time_order(
-  sentence: Sentence,
-  events: [Event],
-  actions: Map<Text, Action>,
-) {
-  spec clauses = rules.clauses_of(sentence)
-
-  require rules.is_faithful(sentence, events, actions) and rules.is_oldest_first(sentence)
-  require every position: Size { sentence.events.count_of(position) <= 1 }
-
-  claim rules.keeps_time_order_within(sentence, events, actions)
-
-  prove every position: Size { times_in_clauses(clauses, position) <= 1 } by {
-    clause_events_add_up(clauses, position)
-  }
-
-  prove every j in 0..clauses.size {
-    every i in 0..j {
-      rules.happened_before(clauses[i].events, clauses[j].events, events, actions)
-    }
-  } by {
-    clauses_are_apart(clauses, i, j)
-    older_clause_happened_before(sentence.actors, clauses[i], clauses[j], events, actions)
-  }
-}
-
-proof fn clauses_keep_time_order(
-  sentences: [Sentence],
-  events: [Event],
-  actions: Map<Text, Action>,
-  options: Options,
-) {
-  require every sentence in sentences { is_sound(sentence, events, actions, options) }
-  require every position: Size { times_told(sentences, position) <= 1 }
-
-  claim every sentence in sentences {
-    rules.keeps_time_order_within(sentence, events, actions)
-  } by {
-    sentence_keeps_time_order(sentence, events, actions)
-  }
-}
-
-proof fn given_clauses_add_up(sentences: [Sentence], clause: Clause) {
-  claim sentences.flat_map(sentence => rules.clauses_of(sentence)).count_of(clause)
-    == rules.times_given(sentences, clause)
-
-  if sentences.size > 0 {
-    given_clauses_add_up(sentences[..sentences.size - 1], clause)
-  }
-}
-
-proof fn told_groups_only_save(
-  found: [Clause],
-  told: [Sentence],
-  by_object: [List<Size>],
-  events: [Event],
-  actions: Map<Text, Action>,
-) {
-  require linking.only_regroups_to_save(
-    found.map(clause => clause.events),
-    by_object,
-    events,
-    actions,
-  )
-
-  claim if are_clauses_of(found, told) {
-    linking.only_regroups_to_save(rules.groups_told(told), by_object, events, actions)
-  }
-
-  if are_clauses_of(found, told) {
-    given = told.flat_map(sentence => rules.clauses_of(sentence))
-    prove every clause: Clause { given.count_of(clause) == rules.times_given(told, clause) } by {
-      given_clauses_add_up(told, clause)
-    }
-
-    prove is_permutation(given, found)
-    linking.order_is_ignored(
-      found.map(clause => clause.events),
-      rules.groups_told(told),
-      by_object,
-      events,
-      actions,
-    )
-  }
 }
