@@ -33,7 +33,8 @@ pub data Action {
   // What a long list calls the objects that it doesn't name, such as "other documents".
   other_objects: Text = "others",
   // Set this for an action such as closing or locking, where it matters what came before and after.
-  // Its events are never merged across another event on one of their objects.
+  // Its events are never merged across another event on one of their objects. Nor does one clause
+  // hold somebody's repeat of it after somebody else's, which would take that back.
   is_order_sensitive: Bool = false,
   // Sentences about an action with a greater importance come first.
   importance: Int = 0,

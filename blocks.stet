@@ -36,7 +36,7 @@ type Candidate { seed: Node, size: i128 }
 
 // Splits the events at these positions into groups, each of which is a rising list of positions.
 // Events that repeat each other go in the same group.
-pub fn find_groups(events: [Event], positions: [Size]) -> List<List<Size>> {
+pub fn group_into_blocks(events: [Event], positions: [Size]) -> List<List<Size>> {
   proved require every position in positions { position < events.size }
   claim every group in result { is_complete(group, events) and is_ascending(group) }
   claim every group in result { positions.has(group[0]) }

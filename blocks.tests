@@ -2,7 +2,7 @@ import ./helpers { events_of }
 
 fn groups(text: Str) -> List<List<Size>> {
   events = events_of(text)
-  find_groups(events, List.filled_by(events.size, position => position))
+  group_into_blocks(events, List.filled_by(events.size, position => position))
 }
 
 test "actors who did the same to the same objects are one group" {
@@ -39,5 +39,5 @@ test "an actor who is also an object isn't mistaken for one" {
 }
 
 test "only the given positions are grouped" {
-  expect find_groups(events_of("Ana edit a, Ana edit b, Ana edit c"), [0, 2]) == [[0, 2]]
+  expect group_into_blocks(events_of("Ana edit a, Ana edit b, Ana edit c"), [0, 2]) == [[0, 2]]
 }

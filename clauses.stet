@@ -56,7 +56,7 @@ fn group_events(events: [Event], actions: Map<Text, Action>) -> List<List<Size>>
   }
 
   sensitive = changes.group_changes(events, actions)
-  others = blocks.find_groups(events, unordered)
+  others = blocks.group_into_blocks(events, unordered)
   proof linking.others_are_not_linked(
     sensitive,
     others,

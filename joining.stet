@@ -4,7 +4,7 @@ part proofs/joining
 
 import ./activity { Action, Clause, ClauseLimit, Event, Sentence }
 import ./groups { is_ascending }
-import ./ranking { importance, is_sensitive, last_event }
+import ./ranking { first_event, importance, is_sensitive, last_event }
 import ./rules { have_same_ids }
 import ./timeline { are_previous, previous_on_object }
 
@@ -12,50 +12,53 @@ import ./timeline { are_previous, previous_on_object }
 // action is order-sensitive.
 type Kind { importance: Int, actors: List<Text>, objects: List<Text>? }
 
-// Takes the singles in the order that they'd be told, and puts each in the first batch that has
-// room and that it may join, or else in a new one. A batch is what one sentence will tell.
+// Takes the singles in the order that they'd be told, and puts each in the first bundle that has
+// room and that it may join, or else in a new one. A bundle is what one sentence will tell.
 //
-// Only the latest batch of a kind has to be tried. Each earlier one is full, or is order-sensitive
+// Only the latest bundle of a kind has to be tried. Each earlier one is full, or is order-sensitive
 // and has the latest one's events between it and this single.
-pub fn find_batches(
+pub fn find_bundles(
   take singles: List<Sentence>,
   events: [Event],
   actions: Map<Text, Action>,
   limit: ClauseLimit,
 ) -> List<List<Sentence>> {
   proved require every single in singles { can_join(single, events, actions) }
-  claim every batch in result { is_batch(batch, events, actions) and batch.size <= limit }
-  claim is_permutation(result.flat_map(batch => batch), old singles)
+  claim every bundle in result { is_bundle(bundle, events, actions) and bundle.size <= limit }
+  claim is_permutation(result.flat_map(bundle => bundle), old singles)
 
   previous = previous_on_object(events)
-  var batches = List<List<Sentence>>(), latest_batch = Map<Kind, Size>()
+  var bundles = List<List<Sentence>>(), latest_bundle = Map<Kind, Size>()
   for done, single in take singles {
-    invariant every batch in batches { is_batch(batch, events, actions) and batch.size <= limit }
-    invariant every kind, at in latest_batch {
-      at < batches.size and is_of_kind(batches[at][0], kind, actions)
+    invariant every bundle in bundles {
+      is_bundle(bundle, events, actions) and bundle.size <= limit
+    }
+
+    invariant every kind, at in latest_bundle {
+      at < bundles.size and is_of_kind(bundles[at][0], kind, actions)
     }
 
     invariant every other: Sentence {
-      times_in(batches, other) == (old singles)[..done].count_of(other)
+      times_bundled(bundles, other) == (old singles)[..done].count_of(other)
     }
 
     is_order_sensitive = actions[single.action].is_order_sensitive
-    edit index = latest_batch.get_or_insert(kind_of(single, actions), batches.size)
-    if batches.get(index) is some(batch)
-        and batch.size < limit
+    edit index = latest_bundle.get_or_insert(kind_of(single, actions), bundles.size)
+    if bundles.get(index) is some(bundle)
+        and bundle.size < limit
         and (not is_order_sensitive
-          or follows(single, batch[batch.size - 1], previous, proof_only(events))) {
-      proof batch_grows(batch, single, events, actions)
-      batches[index].push(single)
+          or follows(single, bundle[bundle.size - 1], previous, proof_only(events))) {
+      proof bundle_grows(bundle, single, events, actions)
+      bundles[index].push(single)
     } else {
-      proof batch_starts(single, events, actions)
-      index = batches.size
-      batches.push([single])
+      proof bundle_starts(single, events, actions)
+      index = bundles.size
+      bundles.push([single])
     }
   }
 
-  proof batches_keep_singles(batches, old singles)
-  batches
+  proof bundles_keep_singles(bundles, old singles)
+  bundles
 }
 
 fn kind_of(single: Sentence, actions: Map<Text, Action>) -> Kind {
@@ -79,7 +82,7 @@ fn follows(
   events: ProofOnly<List<Event>>,
 ) -> Bool {
   proved require are_previous(previous, events) and earlier.events.size > 0
-  proved require is_whole(later, events)
+  proved require is_self_contained(later, events)
   claim if result {
     later.action != earlier.action and is_next(later, last_event(earlier), events)
   }

@@ -46,8 +46,7 @@ pub spec fn is_sensitive(sentence: Sentence, actions: Map<Text, Action>) -> Bool
   actions.get(sentence.action)?.is_order_sensitive else false
 }
 
-// A sentence is as old as its first event.
-pub spec fn age(sentence: Sentence) -> Int { -(sentence.events.first() else 0) }
+pub spec fn first_event(sentence: Sentence) -> Int { sentence.events.first() else 0 }
 
 // A higher rank comes first, and sentences that tie are told oldest first.
 pub spec fn is_in_order(sentences: [Sentence], actions: Map<Text, Action>) -> Bool {
@@ -57,7 +56,7 @@ pub spec fn is_in_order(sentences: [Sentence], actions: Map<Text, Action>) -> Bo
 }
 
 pub spec fn goes_before(a: Sentence, b: Sentence, actions: Map<Text, Action>) -> Bool {
-  outranks(a, b, actions) or (not outranks(b, a, actions) and age(a) >= age(b))
+  outranks(a, b, actions) or (not outranks(b, a, actions) and first_event(a) <= first_event(b))
 }
 
 pub spec fn last_event(sentence: Sentence) -> Int { sentence.events.last() else 0 }

@@ -212,7 +212,7 @@ pub spec fn counts_least_important(
 
 // One of these events may undo the other: they're order-sensitive, equally important and on one
 // object.
-pub spec fn may_undo(a: Size, b: Size, events: [Event], actions: Map<Text, Action>) -> Bool {
+pub spec fn may_undo_at(a: Size, b: Size, events: [Event], actions: Map<Text, Action>) -> Bool {
   is_sensitive_at(a, events, actions)
     and is_sensitive_at(b, events, actions)
     and events[a].object == events[b].object
@@ -228,7 +228,7 @@ pub spec fn happened_before(
 ) -> Bool {
   every a in earlier {
     every b in later {
-      if may_undo(a, b, events, actions) { a < b }
+      if may_undo_at(a, b, events, actions) { a < b }
     }
   }
 }

@@ -102,7 +102,7 @@ fn sensitive_by_kind(
 }
 
 fn kind_of(run: Run, events: [Event]) -> Kind {
-  proved require is_single(run, events, events.size)
+  proved require is_unmerged(run, events, events.size)
   claim is_of_kind(run, events, result)
 
   actors = Set.of(run.positions.map(position => events[position].actor)).into_list().sorted()
@@ -171,7 +171,7 @@ fn runs_in(events: [Event], may_share: fn(Int, Int) -> Bool) -> List<Run> {
   // Each is a run's index, and an actor in it whom somebody else has followed.
   var overtaken = Set<(Size, Text)>()
   for position, event in events {
-    invariant every run in runs { is_single(run, events, position) }
+    invariant every run in runs { is_unmerged(run, events, position) }
     invariant every object, index in latest_run {
       index < runs.size
         and events[runs[index].span.first].object == object

@@ -96,38 +96,38 @@ fn join_clauses(
   if options.max_clauses == 1 { return singles }
   ranking.put_in_order(edit singles, actions)
   spec in_order = singles
-  batches = joining.find_batches(singles, events, actions, options.max_clauses)
-  spec all = batches
-  proof batches_have_singles(all, in_order, old singles)
+  bundles = joining.find_bundles(singles, events, actions, options.max_clauses)
+  spec all = bundles
+  proof bundles_have_singles(all, in_order, old singles)
   var sentences = List<Sentence>()
-  for done, batch in take batches {
-    // Each batch so far has a sound sentence, which tells just what the batch did.
+  for done, bundle in take bundles {
+    // Each bundle so far has a sound sentence, which tells just what the bundle did.
     invariant every sentence in sentences { is_sound(sentence, events, actions, options) }
     invariant sentences.size == done
       and every i in 0..done { tell_the_same([sentences[i]], all[i]) }
 
-    sentences.push(sentence_for(batch, events, actions, options))
+    sentences.push(sentence_for(bundle, events, actions, options))
   }
 
-  proof batches_are_all_told(sentences, all, old singles)
+  proof bundles_are_all_told(sentences, all, old singles)
   sentences
 }
 
 fn sentence_for(
-  take batch: List<Sentence>,
+  take bundle: List<Sentence>,
   events: [Event],
   actions: Map<Text, Action>,
   options: Options,
 ) -> Sentence {
   proved require can_tell(events, actions, options)
-  proved require every single in batch { is_single(single, events, actions, options) }
-  proved require joining.is_batch(batch, events, actions) and batch.size <= options.max_clauses
-  claim is_sound(result, events, actions, options) and tell_the_same([result], old batch)
+  proved require every single in bundle { is_single(single, events, actions, options) }
+  proved require joining.is_bundle(bundle, events, actions) and bundle.size <= options.max_clauses
+  claim is_sound(result, events, actions, options) and tell_the_same([result], old bundle)
 
-  if batch.size == 1 { return batch.remove(0) }
-  clauses = clauses_by_age(batch)
+  if bundle.size == 1 { return bundle.remove(0) }
+  clauses = clauses_by_age(bundle)
   positions = events_in(clauses)
-  proof batch_can_be_worded(old batch, clauses, positions, events, actions, options)
+  proof bundle_can_be_worded(old bundle, clauses, positions, events, actions, options)
   actors = actors_in(positions, events)
   proof actors_can_be_listed(actors, positions, events, actions, options)
   sentence = Sentence {
@@ -139,8 +139,8 @@ fn sentence_for(
     joined: clauses,
   }
 
-  proof joined_is_sound(sentence, old batch, events, actions, options)
-  proof joined_tells_batch(sentence, old batch)
+  proof joined_is_sound(sentence, old bundle, events, actions, options)
+  proof joined_tells_bundle(sentence, old bundle)
   sentence
 }
 

@@ -140,7 +140,7 @@ fn find_needed(
 }
 
 // Returns, for each sentence, the indexes of those that make the next change to one of its objects.
-// A change is the importance and one object of an order-sensitive sentence. Sentences that tie are
+// A target is the importance and one object of an order-sensitive sentence. Sentences that tie are
 // sorted by their last events, so this meets an object's changes in the order that they happened.
 fn direct_needs(sentences: [Sentence], actions: Map<Text, Action>) -> List<List<Size>> {
   proved require every sentence in sentences { actions.has(sentence.action) }
@@ -149,10 +149,13 @@ fn direct_needs(sentences: [Sentence], actions: Map<Text, Action>) -> List<List<
   var needs = List.filled(sentences.size, List<Size>()), latest = Map<(Int, Text), Size>()
   for index, sentence in sentences {
     invariant are_needs_of(needs, sentences, index, actions)
-    invariant every change, at in latest { at < index and makes(sentences[at], change, actions) }
+    invariant every target, at in latest {
+      at < index and has_target(sentences[at], target, actions)
+    }
+
     invariant every i in 0..index {
-      every change: (Int, Text) {
-        if makes(sentences[i], change, actions) { latest.get(change) is some(at) and i <= at }
+      every target: (Int, Text) {
+        if has_target(sentences[i], target, actions) { latest.get(target) is some(at) and i <= at }
       }
     }
 
@@ -190,12 +193,12 @@ fn record_changes(
     if (old latest).get((importance, object)) is some(earlier) { result.has(earlier) }
   }
 
-  claim every change: (Int, Text) {
-    latest.get(change)
-      == if change.0 == importance and objects.has(change.1) {
+  claim every target: (Int, Text) {
+    latest.get(target)
+      == if target.0 == importance and objects.has(target.1) {
         index
       } else {
-        (old latest).get(change)
+        (old latest).get(target)
       }
   }
 

@@ -47,7 +47,11 @@ proof fn has_each_position_once(positions: [Size], end: Size) {
   }
 }
 
-spec fn are_sound(sentences: [Sentence], events: [Event], actions: Map<Text, Action>) -> Bool {
+spec fn all_hold_together(
+  sentences: [Sentence],
+  events: [Event],
+  actions: Map<Text, Action>,
+) -> Bool {
   every sentence in sentences {
     rules.holds_together(sentence, events, actions) and is_ascending(sentence.events)
   }
@@ -99,10 +103,10 @@ proof fn older_happened_before(
   events: [Event],
   actions: Map<Text, Action>,
 ) {
-  require are_sound([older, newer], events, actions) and are_apart(older, newer)
+  require all_hold_together([older, newer], events, actions) and are_apart(older, newer)
   require ranking.outranks(older, newer, actions)
     or ranking.outranks(newer, older, actions)
-    or ranking.age(older) >= ranking.age(newer)
+    or ranking.first_event(older) <= ranking.first_event(newer)
     or ranking.last_event(older) <= ranking.last_event(newer)
 
   claim rules.happened_before(older.events, newer.events, events, actions)
@@ -114,7 +118,7 @@ proof fn own_changes_are_events(
   actions: Map<Text, Action>,
   skipped: Text?,
 ) {
-  require are_sound(all, events, actions)
+  require all_hold_together(all, events, actions)
     and every sentence in all { has_its_actors(sentence, events) }
 
   claim ranking.can_skip_all(all, actions, skipped)
@@ -133,7 +137,7 @@ proof fn ranking_is_fair(
 
   require is_permutation(told + left_out, all)
   require every position: Size { times_told(all, position) <= 1 }
-  require are_sound(told, events, actions) and are_sound(left_out, events, actions)
+  require all_hold_together(told, events, actions) and all_hold_together(left_out, events, actions)
   require every sentence in left_out { has_its_actors(sentence, events) }
   require ranking.can_skip_all(all, actions, skipped)
     or rules.has_changed_something(skipped, events, actions)
@@ -175,7 +179,8 @@ proof fn spare_room_is_fair(
   actions: Map<Text, Action>,
   skipped: Text?,
 ) {
-  require are_sound(all, events, actions) and every sentence in left_out { all.has(sentence) }
+  require all_hold_together(all, events, actions)
+    and every sentence in left_out { all.has(sentence) }
   require every sentence in all { has_its_actors(sentence, events) }
   require every position in rules.counted_in(summary) {
     any sentence in left_out { sentence.events.has(position) }
@@ -224,7 +229,7 @@ proof fn older_clause_happened_before(
 
   prove every a in older.events {
     every b in newer.events {
-      if rules.may_undo(a, b, events, actions) {
+      if rules.may_undo_at(a, b, events, actions) {
         older.events[0] < b and rules.is_uninterrupted(older.objects, older.events, events)
       }
     }

@@ -3,11 +3,12 @@
 part of joining
 
 pub spec fn can_join(single: Sentence, events: [Event], actions: Map<Text, Action>) -> Bool {
-  actions.has(single.action) and (not is_sensitive(single, actions) or is_whole(single, events))
+  actions.has(single.action)
+    and (not is_sensitive(single, actions) or is_self_contained(single, events))
 }
 
 // Its events are in order and on its objects, each object has one, and nothing comes between them.
-pub spec fn is_whole(single: Sentence, events: [Event]) -> Bool {
+pub spec fn is_self_contained(single: Sentence, events: [Event]) -> Bool {
   single.events.size > 0
     and is_ascending(single.events)
     and (every position in single.events {
@@ -20,19 +21,19 @@ pub spec fn is_whole(single: Sentence, events: [Event]) -> Bool {
 }
 
 // One sentence can tell these singles.
-pub spec fn is_batch(batch: [Sentence], events: [Event], actions: Map<Text, Action>) -> Bool {
-  batch.size > 0
-    and (every single in batch {
-      can_join(single, events, actions) and are_alike(single, batch[0], actions)
+pub spec fn is_bundle(bundle: [Sentence], events: [Event], actions: Map<Text, Action>) -> Bool {
+  bundle.size > 0
+    and (every single in bundle {
+      can_join(single, events, actions) and are_alike(single, bundle[0], actions)
     })
-    and (not is_sensitive(batch[0], actions) or (is_unbroken(batch, events) and is_varied(batch)))
+    and (not is_sensitive(bundle[0], actions) or (has_no_gap(bundle, events) and is_varied(bundle)))
 }
 
 // The singles are oldest first, and no two neighbors have the same action.
-pub spec fn is_varied(batch: [Sentence]) -> Bool {
-  every j in 1..batch.size {
-    batch[j - 1].action != batch[j].action
-      and every i in 0..j { first_event(batch[i]) < first_event(batch[j]) }
+pub spec fn is_varied(bundle: [Sentence]) -> Bool {
+  every j in 1..bundle.size {
+    bundle[j - 1].action != bundle[j].action
+      and every i in 0..j { first_event(bundle[i]) < first_event(bundle[j]) }
   }
 }
 
@@ -43,23 +44,21 @@ pub spec fn are_alike(a: Sentence, b: Sentence, actions: Map<Text, Action>) -> B
     and (not is_sensitive(a, actions) or have_same_ids(a.objects, b.objects))
 }
 
-// The batch's events lie between its first single's first and its last single's last, and include
+// The bundle's events lie between its first single's first and its last single's last, and include
 // all that happens to its objects in that time.
-pub spec fn is_unbroken(batch: [Sentence], events: [Event]) -> Bool {
-  if batch.size == 0 { return false }
-  start = first_event(batch[0])
-  end = last_event(batch[batch.size - 1])
-  (every single in batch {
+pub spec fn has_no_gap(bundle: [Sentence], events: [Event]) -> Bool {
+  if bundle.size == 0 { return false }
+  start = first_event(bundle[0])
+  end = last_event(bundle[bundle.size - 1])
+  (every single in bundle {
     every position in single.events { start <= position <= end }
   })
     and every position, event in events {
-      if start <= position <= end and batch[0].objects.has(event.object) {
-        any single in batch { single.events.has(position) }
+      if start <= position <= end and bundle[0].objects.has(event.object) {
+        any single in bundle { single.events.has(position) }
       }
     }
 }
-
-pub spec fn first_event(single: Sentence) -> Int { single.events.first() else 0 }
 
 spec fn is_of_kind(single: Sentence, kind: Kind, actions: Map<Text, Action>) -> Bool {
   importance(single, actions) == kind.importance
@@ -75,12 +74,14 @@ spec fn is_next(single: Sentence, end: Int, events: [Event]) -> Bool {
   }
 }
 
-spec fn times_in(batches: [List<Sentence>], single: Sentence) -> Int {
-  batches.sum(batch => batch.count_of(single))
+spec fn times_bundled(bundles: [List<Sentence>], single: Sentence) -> Int {
+  bundles.sum(bundle => bundle.count_of(single))
 }
 
 proof fn gap_is_quiet(single: Sentence, end: Int, previous: [Int], events: [Event]) {
-  require are_previous(previous, events) and is_whole(single, events) and end < single.events[0]
+  require are_previous(previous, events)
+    and is_self_contained(single, events)
+    and end < single.events[0]
   require every own in single.events { not end < previous[own] < single.events[0] }
 
   claim is_next(single, end, events)
@@ -105,7 +106,7 @@ proof fn steps_over(
   previous: [Int],
   events: [Event],
 ) {
-  require are_previous(previous, events) and is_whole(single, events)
+  require are_previous(previous, events) and is_self_contained(single, events)
   require own >= 0 and single.events.has(own) and in_gap >= 0 and end < in_gap < single.events[0]
   require every position in single.events { not end < previous[position] < single.events[0] }
   decreases own
@@ -117,40 +118,40 @@ proof fn steps_over(
   }
 }
 
-proof fn batch_starts(single: Sentence, events: [Event], actions: Map<Text, Action>) {
+proof fn bundle_starts(single: Sentence, events: [Event], actions: Map<Text, Action>) {
   require can_join(single, events, actions)
 
-  claim is_batch([single], events, actions)
+  claim is_bundle([single], events, actions)
 }
 
-proof fn batch_grows(
-  batch: [Sentence],
+proof fn bundle_grows(
+  bundle: [Sentence],
   single: Sentence,
   events: [Event],
   actions: Map<Text, Action>,
 ) {
-  require is_batch(batch, events, actions) and can_join(single, events, actions)
-  require are_alike(single, batch[0], actions)
+  require is_bundle(bundle, events, actions) and can_join(single, events, actions)
+  require are_alike(single, bundle[0], actions)
   require if is_sensitive(single, actions) {
-    single.action != batch[batch.size - 1].action
-      and is_next(single, last_event(batch[batch.size - 1]), events)
+    single.action != bundle[bundle.size - 1].action
+      and is_next(single, last_event(bundle[bundle.size - 1]), events)
   }
 
-  claim is_batch(batch + [single], events, actions)
+  claim is_bundle(bundle + [single], events, actions)
 }
 
-proof fn batches_keep_singles(batches: [List<Sentence>], singles: [Sentence]) {
-  require every single: Sentence { times_in(batches, single) == singles.count_of(single) }
+proof fn bundles_keep_singles(bundles: [List<Sentence>], singles: [Sentence]) {
+  require every single: Sentence { times_bundled(bundles, single) == singles.count_of(single) }
 
-  claim is_permutation(batches.flat_map(batch => batch), singles)
+  claim is_permutation(bundles.flat_map(bundle => bundle), singles)
 
   prove every single: Sentence {
-    batches.flat_map(batch => batch).count_of(single) == times_in(batches, single)
+    bundles.flat_map(bundle => bundle).count_of(single) == times_bundled(bundles, single)
   } by {
-    batches_add_up(batches, single)
+    bundles_add_up(bundles, single)
   }
 }
 
-proof fn batches_add_up(batches: [List<Sentence>], single: Sentence) {
-  claim batches.flat_map(batch => batch).count_of(single) == times_in(batches, single)
+proof fn bundles_add_up(bundles: [List<Sentence>], single: Sentence) {
+  claim bundles.flat_map(bundle => bundle).count_of(single) == times_bundled(bundles, single)
 }

@@ -24,7 +24,7 @@ spec fn has_right_spans(run: Run, events: [Event], end: Int) -> Bool {
 }
 
 // A run that hasn't been merged has one action and one object.
-spec fn is_single(run: Run, events: [Event], end: Int) -> Bool {
+spec fn is_unmerged(run: Run, events: [Event], end: Int) -> Bool {
   has_right_spans(run, events, end)
     and run.positions.has(run.span.last)
     and takes_nothing_back(run.positions, events)
@@ -36,7 +36,7 @@ spec fn is_single(run: Run, events: [Event], end: Int) -> Bool {
 
 // Each event is in exactly one of these runs, and none has been merged.
 spec fn are_runs_of(runs: [Run], events: [Event]) -> Bool {
-  (every run in runs { is_single(run, events, events.size) })
+  (every run in runs { is_unmerged(run, events, events.size) })
     and every position: Size { times_in_runs(runs, position) == Int(position < events.size) }
 }
 

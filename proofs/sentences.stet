@@ -139,70 +139,70 @@ proof fn clause_sizes_add_up(clauses: [Clause]) {
   claim clauses.flat_map(clause => clause.events).size == clauses.sum(clause => clause.events.size)
 }
 
-proof fn batches_have_singles(
-  batches: [List<Sentence>],
+proof fn bundles_have_singles(
+  bundles: [List<Sentence>],
   in_order: [Sentence],
   singles: [Sentence],
 ) {
-  require is_permutation(batches.flat_map(batch => batch), in_order)
+  require is_permutation(bundles.flat_map(bundle => bundle), in_order)
     and is_permutation(in_order, singles)
 
-  claim is_permutation(batches.flat_map(batch => batch), singles)
-  claim every batch in batches {
-    every single in batch { singles.has(single) }
+  claim is_permutation(bundles.flat_map(bundle => bundle), singles)
+  claim every bundle in bundles {
+    every single in bundle { singles.has(single) }
   }
 }
 
-proof fn batches_are_all_told(
+proof fn bundles_are_all_told(
   sentences: [Sentence],
-  batches: [List<Sentence>],
+  bundles: [List<Sentence>],
   singles: [Sentence],
 ) {
-  spec joined = batches.flat_map(batch => batch)
+  spec joined = bundles.flat_map(bundle => bundle)
 
-  require is_permutation(joined, singles) and sentences.size == batches.size
-  require every i in 0..batches.size { tell_the_same([sentences[i]], batches[i]) }
+  require is_permutation(joined, singles) and sentences.size == bundles.size
+  require every i in 0..bundles.size { tell_the_same([sentences[i]], bundles[i]) }
 
   claim tell_the_same(sentences, singles)
 
   prove every position: Size {
     times_told(sentences, position) == times_told(singles, position)
   } by {
-    sum_by_pieces(joined, batches, single => single.events.count_of(position))
+    sum_by_pieces(joined, bundles, single => single.events.count_of(position))
   }
 
   prove every clause: Clause {
     rules.times_given(sentences, clause) == rules.times_given(singles, clause)
   } by {
-    sum_by_pieces(joined, batches, single => rules.clauses_of(single).count_of(clause))
-    prove every i in 0..batches.size {
-      rules.clauses_of(sentences[i]).count_of(clause) == rules.times_given(batches[i], clause)
+    sum_by_pieces(joined, bundles, single => rules.clauses_of(single).count_of(clause))
+    prove every i in 0..bundles.size {
+      rules.clauses_of(sentences[i]).count_of(clause) == rules.times_given(bundles[i], clause)
     }
   }
 }
 
 // Sorting leaves each clause the clause of some single, and each single's clause among them.
-proof fn clauses_match_singles(clauses: [Clause], batch: [Sentence]) {
-  require are_sorted_clauses_of(clauses, batch)
+proof fn clauses_match_singles(clauses: [Clause], bundle: [Sentence]) {
+  require are_sorted_clauses_of(clauses, bundle)
 
   claim every clause in clauses {
-    any single in batch { clause == clause_of(single) }
+    any single in bundle { clause == clause_of(single) }
   }
 
-  claim every single in batch { clauses.has(clause_of(single)) }
+  claim every single in bundle { clauses.has(clause_of(single)) }
 }
 
-proof fn batch_can_be_worded(
-  batch: [Sentence],
+proof fn bundle_can_be_worded(
+  bundle: [Sentence],
   clauses: [Clause],
   positions: [Size],
   events: [Event],
   actions: Map<Text, Action>,
   options: Options,
 ) {
-  require can_tell(events, actions, options) and batch.size > 0
-  require every single in batch { is_single(single, events, actions, options) }
-  require are_sorted_clauses_of(clauses, batch) and are_events_in(positions, clauses)
+  require can_tell(events, actions, options) and bundle.size > 0
+  require every single in bundle { is_single(single, events, actions, options) }
+  require are_sorted_clauses_of(clauses, bundle) and are_events_in(positions, clauses)
 
   claim positions.size > 0 and every position in positions { position < events.size }
   claim phrases.can_word(clauses, actions, options)
@@ -222,67 +222,68 @@ proof fn actors_can_be_listed(
   claim phrases.can_list(actors, options)
 }
 
-// The sentence has the batch's clauses, and takes its other fields from them.
-spec fn is_built_from(sentence: Sentence, batch: [Sentence]) -> Bool {
-  batch.size > 0
-    and are_sorted_clauses_of(sentence.joined, batch)
+// The sentence has the bundle's clauses, and takes its other fields from them.
+spec fn is_built_from(sentence: Sentence, bundle: [Sentence]) -> Bool {
+  bundle.size > 0
+    and are_sorted_clauses_of(sentence.joined, bundle)
     and are_events_in(sentence.events, sentence.joined)
     and sentence.action == sentence.joined[0].action
     and sentence.objects == sentence.joined[0].objects
 }
 
-proof fn joined_has_events_of(sentence: Sentence, batch: [Sentence]) {
-  require is_built_from(sentence, batch)
+proof fn joined_has_events_of(sentence: Sentence, bundle: [Sentence]) {
+  require is_built_from(sentence, bundle)
 
   claim every position in sentence.events {
-    any single in batch { single.events.has(position) }
+    any single in bundle { single.events.has(position) }
   }
 
-  claim every single in batch {
+  claim every single in bundle {
     every position in single.events { sentence.events.has(position) }
   }
 
-  claim any single in batch {
+  claim any single in bundle {
     single.action == sentence.action and single.objects == sentence.objects
   }
 }
 
 proof fn joined_holds_together(
   sentence: Sentence,
-  batch: [Sentence],
+  bundle: [Sentence],
   events: [Event],
   actions: Map<Text, Action>,
 ) {
-  require is_built_from(sentence, batch) and joining.is_batch(batch, events, actions)
-  require every single in batch { has_ids_of_its_events(clause_of(single), events) }
+  require is_built_from(sentence, bundle) and joining.is_bundle(bundle, events, actions)
+  require every single in bundle { has_ids_of_its_events(clause_of(single), events) }
 
   claim rules.holds_together(sentence, events, actions)
   claim if ranking.is_sensitive(sentence, actions) {
-    every single in batch { rules.have_same_ids(single.objects, sentence.objects) }
+    every single in bundle { rules.have_same_ids(single.objects, sentence.objects) }
   }
 
-  joined_has_events_of(sentence, batch)
+  joined_has_events_of(sentence, bundle)
   prove actions.has(sentence.action)
-  prove ranking.importance(sentence, actions) == ranking.importance(batch[0], actions)
-  prove ranking.is_sensitive(sentence, actions) == ranking.is_sensitive(batch[0], actions)
-  prove sentence.events.has(batch[0].events[0])
+  prove ranking.importance(sentence, actions) == ranking.importance(bundle[0], actions)
+  prove ranking.is_sensitive(sentence, actions) == ranking.is_sensitive(bundle[0], actions)
+  prove sentence.events.has(bundle[0].events[0])
   if ranking.is_sensitive(sentence, actions) {
-    prove rules.have_same_ids(sentence.objects, batch[0].objects)
+    prove rules.have_same_ids(sentence.objects, bundle[0].objects)
     prove rules.is_uninterrupted(sentence.objects, sentence.events, events)
   }
 }
 
-proof fn joined_has_actors_of(sentence: Sentence, batch: [Sentence], events: [Event]) {
-  require is_built_from(sentence, batch) and are_actors_of(sentence.actors, sentence.events, events)
-  require every single in batch {
+proof fn joined_has_actors_of(sentence: Sentence, bundle: [Sentence], events: [Event]) {
+  require is_built_from(sentence, bundle)
+    and are_actors_of(sentence.actors, sentence.events, events)
+  require every single in bundle {
     are_actors_of(single.actors, single.events, events)
-      and rules.have_same_ids(single.actors, batch[0].actors)
+      and rules.have_same_ids(single.actors, bundle[0].actors)
   }
 
-  claim every single in batch { rules.have_same_ids(single.actors, sentence.actors) }
+  claim every single in bundle { rules.have_same_ids(single.actors, sentence.actors) }
 
-  joined_has_events_of(sentence, batch)
-  prove every actor in sentence.actors { batch[0].actors.has(actor) }
+  joined_has_events_of(sentence, bundle)
+  prove every actor in sentence.actors { bundle[0].actors.has(actor) }
 }
 
 proof fn order_of_actors_is_ignored(
@@ -297,14 +298,14 @@ proof fn order_of_actors_is_ignored(
   claim rules.is_faithful_clause(b, clause, events, actions)
 }
 
-// An order-sensitive batch is already oldest first, so sorting leaves its neighbors as they are.
-proof fn joined_is_varied(clauses: [Clause], batch: [Sentence]) {
-  require are_sorted_clauses_of(clauses, batch) and joining.is_varied(batch)
+// An order-sensitive bundle is already oldest first, so sorting leaves its neighbors as they are.
+proof fn joined_is_varied(clauses: [Clause], bundle: [Sentence]) {
+  require are_sorted_clauses_of(clauses, bundle) and joining.is_varied(bundle)
 
   claim every i in 1..clauses.size { clauses[i - 1].action != clauses[i].action }
 
   permutation_sorted(
-    batch.map(single => clause_of(single)),
+    bundle.map(single => clause_of(single)),
     clauses,
     (a, b) => (a.events.first() else 0) < (b.events.first() else 0),
   )
@@ -312,24 +313,25 @@ proof fn joined_is_varied(clauses: [Clause], batch: [Sentence]) {
 
 proof fn joined_is_sound(
   sentence: Sentence,
-  batch: [Sentence],
+  bundle: [Sentence],
   events: [Event],
   actions: Map<Text, Action>,
   options: Options,
 ) {
-  require is_built_from(sentence, batch) and are_actors_of(sentence.actors, sentence.events, events)
-  require joining.is_batch(batch, events, actions) and batch.size <= options.max_clauses
-  require every single in batch { is_single(single, events, actions, options) }
+  require is_built_from(sentence, bundle)
+    and are_actors_of(sentence.actors, sentence.events, events)
+  require joining.is_bundle(bundle, events, actions) and bundle.size <= options.max_clauses
+  require every single in bundle { is_single(single, events, actions, options) }
   require sentence.text == english.sentence_text(sentence.actors, sentence.joined, actions, options)
 
   claim is_sound(sentence, events, actions, options)
 
-  joined_holds_together(sentence, batch, events, actions)
-  joined_has_actors_of(sentence, batch, events)
-  clauses_match_singles(sentence.joined, batch)
-  if ranking.is_sensitive(sentence, actions) { joined_is_varied(sentence.joined, batch) }
+  joined_holds_together(sentence, bundle, events, actions)
+  joined_has_actors_of(sentence, bundle, events)
+  clauses_match_singles(sentence.joined, bundle)
+  if ranking.is_sensitive(sentence, actions) { joined_is_varied(sentence.joined, bundle) }
   prove rules.clauses_of(sentence) == sentence.joined
-  prove every single in batch {
+  prove every single in bundle {
     rules.is_faithful_clause(sentence.actors, clause_of(single), events, actions)
   } by {
     order_of_actors_is_ignored(single.actors, sentence.actors, clause_of(single), events, actions)
@@ -344,18 +346,18 @@ proof fn joined_is_sound(
   sum_le(sentence.joined, clause => clause.objects.size, clause => clause.events.size)
 }
 
-proof fn joined_tells_batch(sentence: Sentence, batch: [Sentence]) {
-  require is_built_from(sentence, batch) and every single in batch { single.joined.size == 0 }
+proof fn joined_tells_bundle(sentence: Sentence, bundle: [Sentence]) {
+  require is_built_from(sentence, bundle) and every single in bundle { single.joined.size == 0 }
 
-  claim tell_the_same([sentence], batch)
+  claim tell_the_same([sentence], bundle)
 
-  singles_tell_their_clauses(batch)
+  singles_tell_their_clauses(bundle)
   prove every position: Size {
-    times_told([sentence], position) == times_told(batch, position)
+    times_told([sentence], position) == times_told(bundle, position)
   } by {
     permutation_sum(
       sentence.joined,
-      batch.map(single => clause_of(single)),
+      bundle.map(single => clause_of(single)),
       clause => clause.events.count_of(position),
     )
   }

@@ -2,10 +2,10 @@
 
 part of skipping
 
-spec fn makes(sentence: Sentence, change: (Int, Text), actions: Map<Text, Action>) -> Bool {
+spec fn has_target(sentence: Sentence, target: (Int, Text), actions: Map<Text, Action>) -> Bool {
   ranking.is_sensitive(sentence, actions)
-    and ranking.importance(sentence, actions) == change.0
-    and sentence.objects.has(change.1)
+    and ranking.importance(sentence, actions) == target.0
+    and sentence.objects.has(target.1)
 }
 
 spec fn point_forward(needs: [List<Size>]) -> Bool {

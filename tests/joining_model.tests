@@ -7,9 +7,9 @@ import ./model_helpers { all_actions, best_last, every_event, for_every_history,
 
 fn are_same(a: [Text], b: [Text]) -> Bool { a.sorted() == b.sorted() }
 
-fn may_join(single: Sentence, batch: [Sentence], events: [Event]) -> Bool {
+fn may_join(single: Sentence, bundle: [Sentence], events: [Event]) -> Bool {
   action = all_actions[single.action]
-  for other in batch {
+  for other in bundle {
     if not are_same(single.actors, other.actors)
         or action.importance != all_actions[other.action].importance
         or action.is_order_sensitive != all_actions[other.action].is_order_sensitive
@@ -18,10 +18,10 @@ fn may_join(single: Sentence, batch: [Sentence], events: [Event]) -> Bool {
     }
   }
 
-  in_order = (batch + [single]).sorted_by(each => each.events[0])
+  in_order = (bundle + [single]).sorted_by(each => each.events[0])
   if in_order.chunks_by(each => each.action).size < in_order.size { return false }
   if not action.is_order_sensitive { return true }
-  own = (batch.flat_map(other => other.events) + single.events).sorted()
+  own = (bundle.flat_map(other => other.events) + single.events).sorted()
   for position in own[0]..own[own.size - 1] {
     if single.objects.has(events[position].object) and not own.has(position) { return false }
   }
@@ -81,8 +81,8 @@ fn text_for(actors: [Text], clauses: [Clause], options: Options) -> Text {
   "{list_of(actors, "You", "others", options)} {series(texts, ", and ")}."
 }
 
-fn sentence_for(batch: [Sentence], events: [Event], options: Options) -> Sentence {
-  clauses = batch.flat_map(single => single.clauses()).sorted_by(clause => clause.events[0])
+fn sentence_for(bundle: [Sentence], events: [Event], options: Options) -> Sentence {
+  clauses = bundle.flat_map(single => single.clauses()).sorted_by(clause => clause.events[0])
   var actors = List<Text>(), own = List<Size>()
   for position, event in events {
     if not clauses.any(clause => clause.events.has(position)) { continue }
@@ -101,16 +101,16 @@ fn sentence_for(batch: [Sentence], events: [Event], options: Options) -> Sentenc
 }
 
 fn expected_sentences(singles: [Sentence], events: [Event], options: Options) -> List<Sentence> {
-  var batches = List<List<Sentence>>()
+  var bundles = List<List<Sentence>>()
   for single in singles {
-    index = batches.find_where(batch => {
-      batch.size < options.max_clauses and may_join(single, batch, events)
+    index = bundles.find_where(bundle => {
+      bundle.size < options.max_clauses and may_join(single, bundle, events)
     })
 
-    if index is some(found) { batches[found].push(single) } else { batches.push([single]) }
+    if index is some(found) { bundles[found].push(single) } else { bundles.push([single]) }
   }
 
-  all = batches.map(batch => sentence_for(batch, events, options))
+  all = bundles.map(bundle => sentence_for(bundle, events, options))
   kept = best_last(all, events).last_items(options.max_sentences)
   kept.sorted_by(sentence => (rank(sentence, events), -sentence.events[0])).reversed()
 }
