@@ -9,11 +9,14 @@ must not panic
 part proofs/activity
 
 import ./clauses { clause_events_add_up, find_clauses, times_in_clauses }
-import ./english
-import ./groups { is_ascending }
 import ./linking
 import ./ranking
-import ./rules
+import ./rules/english
+import ./rules/honesty
+import ./rules/links
+import ./rules/order
+import ./rules/room
+import ./rules/terms { clauses_of, counted_in, first_event, is_ascending, last_event }
 import ./runs
 import ./sentences {
   are_clauses_of, closing_count_for, find_sentences, is_sound, times_told, times_told_counts,
@@ -127,33 +130,33 @@ pub fn summarize(
     count.events.size > 0 and if skipped is none { result.sentences.size == options.max_sentences }
   }
 
-  claim if succeeds { ranking.skips_own(result.sentences, actions, skipped) }
+  claim if succeeds { room.skips_own(result.sentences, actions, skipped) }
   claim if succeeds and result.sentences.size < options.max_sentences {
-    rules.may_leave_room(result, events, actions, skipped)
+    room.may_leave_room(result, events, actions, skipped)
   }
 
-  claim if succeeds { ranking.is_most_important_first(result.sentences, actions) }
-  claim if succeeds { ranking.is_in_order(result.sentences, actions) }
+  claim if succeeds { order.is_most_important_first(result.sentences, actions) }
+  claim if succeeds { order.is_in_order(result.sentences, actions) }
   claim if succeeds {
-    rules.counts_least_important(result, events, actions, skipped)
+    room.counts_least_important(result, events, actions, skipped)
   }
 
-  claim if succeeds { rules.keeps_time_order(result, events, actions) }
-  claim if succeeds { rules.covers_each_once(result, events.size) }
+  claim if succeeds { order.keeps_time_order(result, events, actions) }
+  claim if succeeds { honesty.covers_each_once(result, events.size) }
   claim if succeeds {
-    every sentence in result.sentences { rules.is_faithful(sentence, events, actions) }
+    every sentence in result.sentences { honesty.is_faithful(sentence, events, actions) }
   }
 
   claim if succeeds {
-    is_ascending(rules.counted_in(result))
-      and every sentence in result.sentences { rules.is_oldest_first(sentence) }
+    is_ascending(counted_in(result))
+      and every sentence in result.sentences { order.is_oldest_first(sentence) }
   }
 
   claim if succeeds {
     every sentence in result.sentences {
-      rules.clauses_of(sentence).size <= options.max_clauses
-        and rules.keeps_time_order_within(sentence, events, actions)
-        and rules.varies_its_actions(sentence, actions)
+      clauses_of(sentence).size <= options.max_clauses
+        and order.keeps_time_order_within(sentence, events, actions)
+        and honesty.varies_its_actions(sentence, actions)
     }
   }
 
@@ -164,8 +167,8 @@ pub fn summarize(
 
   // Linked events never take more clauses than they would by object, and a tie is told by object.
   claim if succeeds and result.closing_count is none {
-    linking.only_regroups_to_save(
-      rules.groups_told(result.sentences),
+    links.only_regroups_to_save(
+      honesty.groups_told(result.sentences),
       runs.group_by_object(events, actions),
       events,
       actions,
@@ -182,7 +185,7 @@ pub fn summarize(
 
   // The best sentences are told, unless they're skipped, and only skipping makes room for more.
   claim if succeeds {
-    ranking.tells_best(
+    room.tells_best(
       result.sentences,
       ranking.worst_first(find_sentences(events, actions, options), actions),
       options.max_sentences,
@@ -192,7 +195,7 @@ pub fn summarize(
 
   // Other people's news is never just counted while there's room for it, whatever the reader did.
   claim if succeeds and skipped is not none {
-    ranking.wastes_no_room(
+    room.wastes_no_room(
       result.sentences,
       find_sentences(events, actions, options),
       actions,
@@ -203,7 +206,7 @@ pub fn summarize(
 
   // Less important news only gets room that more important news can't fit in.
   claim if succeeds and skipped is not none {
-    ranking.gives_room_by_rank(
+    room.gives_room_by_rank(
       result.sentences,
       find_sentences(events, actions, options),
       actions,
@@ -254,7 +257,7 @@ pub proof fn joining_keeps_clauses(
       and summarize(events, actions, Options { ..options, max_clauses: 1 }) returns plain
       and joined.closing_count is none
       and plain.closing_count is none {
-    rules.times_given(joined.sentences, clause) == rules.times_given(plain.sentences, clause)
+    honesty.times_given(joined.sentences, clause) == honesty.times_given(plain.sentences, clause)
   }
 }
 
@@ -265,7 +268,7 @@ pub proof fn skipping_keeps_news(events: [Event], actions: Map<Text, Action>, op
     skip_own_sentences: false,
   }) returns plain and summarize(events, actions, options) returns skipping {
     every sentence in plain.sentences {
-      rules.is_own(sentence, options.reader) or skipping.sentences.has(sentence)
+      room.is_own(sentence, options.reader) or skipping.sentences.has(sentence)
     }
   }
 }
@@ -283,7 +286,7 @@ pub fn Summary.paragraph(self) -> Text {
 
 // Returns the sentence's clauses in the order that they're told. There's always at least one.
 pub fn Sentence.clauses(self) -> List<Clause> {
-  claim result == rules.clauses_of(self)
+  claim result == clauses_of(self)
 
   if @joined.is_empty() {
     [Clause { action: @action, objects: @objects, events: @events }]

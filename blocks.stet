@@ -9,7 +9,8 @@
 part proofs/blocks
 
 import ./activity { Event }
-import ./groups { is_ascending, is_complete, times_in }
+import ./groups { is_complete, times_in }
+import ./rules/terms { is_ascending }
 
 type Side = actor | object
 

@@ -8,6 +8,7 @@ import ./activity { Action, Event }
 import ./groups { is_grouping }
 import ./linking
 import ./merging
+import ./rules/links
 import ./runs
 import ./timeline { Timeline }
 import ./turns
@@ -16,12 +17,7 @@ import ./turns
 pub fn group_changes(events: [Event], actions: Map<Text, Action>) -> List<List<Size>> {
   proved require every event in events { actions.has(event.action) }
   claim is_grouping(result, events, actions)
-  claim linking.only_regroups_to_save(
-    result,
-    runs.group_by_object(events, actions),
-    events,
-    actions,
-  )
+  claim links.only_regroups_to_save(result, runs.group_by_object(events, actions), events, actions)
 
   by_object = runs.group_by_object(events, actions)
 

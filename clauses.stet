@@ -6,9 +6,11 @@ part proofs/clauses
 import ./activity { Action, Clause, Event }
 import ./blocks
 import ./changes
-import ./groups { is_ascending, is_complete, is_sensitive_at, is_unbroken, times_in }
+import ./groups { is_complete, is_unbroken, times_in }
 import ./linking
-import ./rules
+import ./rules/honesty
+import ./rules/links
+import ./rules/terms { is_ascending, is_sensitive_at }
 import ./runs
 
 // Returns clauses that tell each event once, in no particular order.
@@ -21,7 +23,7 @@ pub fn find_clauses(events: [Event], actions: Map<Text, Action>) -> List<Clause>
     times_in_clauses(result, position) == Int(position < events.size)
   }
 
-  claim linking.only_regroups_to_save(
+  claim links.only_regroups_to_save(
     result.map(clause => clause.events),
     runs.group_by_object(events, actions),
     events,
@@ -38,12 +40,7 @@ fn group_events(events: [Event], actions: Map<Text, Action>) -> List<List<Size>>
   proved require every event in events { actions.has(event.action) }
   claim every group in result { can_be_told(group, events, actions) }
   claim every position: Size { times_in(result, position) == Int(position < events.size) }
-  claim linking.only_regroups_to_save(
-    result,
-    runs.group_by_object(events, actions),
-    events,
-    actions,
-  )
+  claim links.only_regroups_to_save(result, runs.group_by_object(events, actions), events, actions)
 
   var unordered = List<Size>()
   for position, event in events {

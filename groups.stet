@@ -1,7 +1,8 @@
 // States what the two ways of grouping have to find. A group is a list of positions in the events.
 
 import ./activity { Action, Event }
-import ./rules { takes_nothing_back }
+import ./rules/honesty { takes_nothing_back }
+import ./rules/terms { is_ascending, is_sensitive_at }
 
 // One sentence can tell these events without implying any other: they have one action, and each of
 // their actors did it to each of their objects.
@@ -37,12 +38,6 @@ pub spec fn is_unbroken(group: [Size], events: [Event]) -> Bool {
   }
 }
 
-pub spec fn is_ascending(positions: [Size]) -> Bool {
-  every i in 0..positions.size {
-    every j in i..positions.size { positions[i] <= positions[j] }
-  }
-}
-
 pub spec fn are_positions(groups: [List<Size>], event_count: Int) -> Bool {
   every group in groups {
     every position in group { position < event_count }
@@ -52,12 +47,6 @@ pub spec fn are_positions(groups: [List<Size>], event_count: Int) -> Bool {
 // How many times the groups have this position.
 pub spec fn times_in(groups: [List<Size>], position: Size) -> Int {
   groups.sum(group => group.count_of(position))
-}
-
-pub spec fn is_sensitive_at(position: Size, events: [Event], actions: Map<Text, Action>) -> Bool {
-  position < events.size
-    and actions.get(events[position].action) is some(action)
-    and action.is_order_sensitive
 }
 
 // One clause can tell these events, though their action is order-sensitive.

@@ -2,10 +2,11 @@
 
 part proofs/joining
 
-import ./activity { Action, Clause, ClauseLimit, Event, Sentence }
-import ./groups { is_ascending }
-import ./ranking { first_event, importance, is_sensitive, last_event }
-import ./rules { have_same_ids }
+import ./activity { Action, ClauseLimit, Event, Sentence }
+import ./rules/honesty
+import ./rules/terms {
+  first_event, have_same_ids, importance, is_ascending, is_sensitive, last_event,
+}
 import ./timeline { are_previous, previous_on_object }
 
 // Only singles of one kind can be joined. The ids are sorted, and `objects` is none unless the

@@ -1,8 +1,8 @@
 // Puts a summary into English.
 
 import ./activity { Action, Clause, Options, Wording }
-import ./english
-import ./rules
+import ./rules/english
+import ./rules/terms { have_same_ids }
 
 pub fn sentence(
   actors: [Text],
@@ -31,7 +31,7 @@ pub fn sentence(
 fn can_share_objects(a: Clause, b: Clause, actions: Map<Text, Action>) -> Bool {
   proved require actions.has(a.action) and actions.has(b.action)
   claim result
-    == (rules.have_same_ids(a.objects, b.objects)
+    == (have_same_ids(a.objects, b.objects)
       and not english.has_ending(a, actions)
       and not english.has_ending(b, actions))
 

@@ -8,9 +8,10 @@ part proofs/runs
 
 import ./activity { Action, Event }
 import ./group_index { GroupIndex }
-import ./groups { are_positions, has_event, is_group, is_grouping, is_sensitive_at, times_in }
+import ./groups { are_positions, has_event, is_group, is_grouping, times_in }
 import ./max_tree { MaxTree }
-import ./rules { takes_nothing_back }
+import ./rules/honesty { takes_nothing_back }
+import ./rules/terms { is_sensitive_at }
 
 // The positions from first to last, including both.
 type Span { first: Int, last: Int }

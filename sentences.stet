@@ -9,12 +9,13 @@ import ./activity { Action, Clause, ClosingCount, Event, Options, Sentence }
 import ./clauses {
   clause_events_add_up, find_clauses, has_ids_of_its_events, is_clause, times_in_clauses,
 }
-import ./english
-import ./groups { is_ascending }
 import ./joining
 import ./phrases
 import ./ranking
-import ./rules
+import ./rules/english
+import ./rules/honesty
+import ./rules/order
+import ./rules/terms { clauses_of, have_same_ids, importance, is_ascending, is_sensitive }
 
 // Tells every event, in no particular order.
 pub fn find_sentences(

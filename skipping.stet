@@ -7,8 +7,9 @@
 part proofs/skipping
 
 import ./activity { Action, Sentence }
-import ./ranking { may_undo }
-import ./rules { is_own }
+import ./ranking
+import ./rules/room { is_own, may_undo }
+import ./rules/terms { importance, is_sensitive }
 
 // Removes and returns the sentences to tell, from a list that's sorted worst first.
 pub fn split_off_told(
@@ -23,8 +24,8 @@ pub fn split_off_told(
   claim is_permutation(result + sentences, old sentences)
   claim ranking.are_best(result, sentences, old sentences, actions, reader)
   claim if ranking.are_distinct(old sentences) {
-    ranking.skips_own(result, actions, reader)
-      and ranking.gives_room_by_rank(result, old sentences, actions, limit, reader)
+    room.skips_own(result, actions, reader)
+      and room.gives_room_by_rank(result, old sentences, actions, limit, reader)
   }
 
   claim if ranking.can_skip_all(old sentences, actions, reader) {

@@ -2,6 +2,8 @@
 
 part of activity
 
+import ../rules/terms
+
 proof fn nothing_is_lost(
   all: [Sentence],
   left_out: [Sentence],
@@ -18,10 +20,10 @@ proof fn nothing_is_lost(
     left_out.size == 0
   }
 
-  claim rules.covers_each_once(summary, event_count)
+  claim honesty.covers_each_once(summary, event_count)
 
   told = summary.sentences.flat_map(sentence => sentence.events)
-  counted = rules.counted_in(summary)
+  counted = counted_in(summary)
   prove every position: Size {
     (told + counted).count_of(position) == Int(position < event_count)
   } by {
@@ -53,7 +55,7 @@ spec fn all_hold_together(
   actions: Map<Text, Action>,
 ) -> Bool {
   every sentence in sentences {
-    rules.holds_together(sentence, events, actions) and is_ascending(sentence.events)
+    honesty.holds_together(sentence, events, actions) and is_ascending(sentence.events)
   }
 }
 
@@ -65,7 +67,7 @@ spec fn has_its_actors(sentence: Sentence, events: [Event]) -> Bool {
 }
 
 proof fn actors_did_the_events(sentences: [Sentence], events: [Event], actions: Map<Text, Action>) {
-  require every sentence in sentences { rules.is_faithful(sentence, events, actions) }
+  require every sentence in sentences { honesty.is_faithful(sentence, events, actions) }
 
   claim every sentence in sentences { has_its_actors(sentence, events) }
 }
@@ -104,12 +106,12 @@ proof fn older_happened_before(
   actions: Map<Text, Action>,
 ) {
   require all_hold_together([older, newer], events, actions) and are_apart(older, newer)
-  require ranking.outranks(older, newer, actions)
-    or ranking.outranks(newer, older, actions)
-    or ranking.first_event(older) <= ranking.first_event(newer)
-    or ranking.last_event(older) <= ranking.last_event(newer)
+  require order.outranks(older, newer, actions)
+    or order.outranks(newer, older, actions)
+    or first_event(older) <= first_event(newer)
+    or last_event(older) <= last_event(newer)
 
-  claim rules.happened_before(older.events, newer.events, events, actions)
+  claim order.happened_before(older.events, newer.events, events, actions)
 }
 
 proof fn own_changes_are_events(
@@ -122,7 +124,7 @@ proof fn own_changes_are_events(
     and every sentence in all { has_its_actors(sentence, events) }
 
   claim ranking.can_skip_all(all, actions, skipped)
-    or rules.has_changed_something(skipped, events, actions)
+    or room.has_changed_something(skipped, events, actions)
 }
 
 proof fn ranking_is_fair(
@@ -140,19 +142,19 @@ proof fn ranking_is_fair(
   require all_hold_together(told, events, actions) and all_hold_together(left_out, events, actions)
   require every sentence in left_out { has_its_actors(sentence, events) }
   require ranking.can_skip_all(all, actions, skipped)
-    or rules.has_changed_something(skipped, events, actions)
-  require ranking.is_in_order(told, actions)
+    or room.has_changed_something(skipped, events, actions)
+  require order.is_in_order(told, actions)
     and ranking.are_best(told, left_out, all, actions, skipped)
-  require every position in rules.counted_in(summary) {
+  require every position in counted_in(summary) {
     any sentence in left_out { sentence.events.has(position) }
   }
 
-  claim rules.counts_least_important(summary, events, actions, skipped)
-  claim rules.keeps_time_order(summary, events, actions)
+  claim room.counts_least_important(summary, events, actions, skipped)
+  claim order.keeps_time_order(summary, events, actions)
 
   prove every j in 0..told.size {
     every i in 0..j {
-      rules.happened_before(told[i].events, told[j].events, events, actions)
+      order.happened_before(told[i].events, told[j].events, events, actions)
     }
   } by {
     two_are_apart(told + left_out, i, j)
@@ -161,11 +163,11 @@ proof fn ranking_is_fair(
 
   prove every i in 0..told.size {
     every j in 0..left_out.size {
-      rules.happened_before(left_out[j].events, told[i].events, events, actions)
+      order.happened_before(left_out[j].events, told[i].events, events, actions)
     }
   } by {
     two_are_apart(told + left_out, i, told.size + j)
-    if ranking.may_undo(told[i], left_out[j], actions) {
+    if room.may_undo(told[i], left_out[j], actions) {
       older_happened_before(left_out[j], told[i], events, actions)
     }
   }
@@ -182,13 +184,13 @@ proof fn spare_room_is_fair(
   require all_hold_together(all, events, actions)
     and every sentence in left_out { all.has(sentence) }
   require every sentence in all { has_its_actors(sentence, events) }
-  require every position in rules.counted_in(summary) {
+  require every position in counted_in(summary) {
     any sentence in left_out { sentence.events.has(position) }
   }
 
   claim if not ranking.can_skip_all(all, actions, skipped)
-      or (every sentence in left_out { rules.is_own(sentence, skipped) }) {
-    rules.may_leave_room(summary, events, actions, skipped)
+      or (every sentence in left_out { room.is_own(sentence, skipped) }) {
+    room.may_leave_room(summary, events, actions, skipped)
   }
 }
 
@@ -219,18 +221,18 @@ proof fn older_clause_happened_before(
   events: [Event],
   actions: Map<Text, Action>,
 ) {
-  require rules.is_faithful_clause(actors, older, events, actions)
+  require honesty.is_faithful_clause(actors, older, events, actions)
   require newer.events.size > 0
     and is_ascending(newer.events)
     and older.events[0] <= newer.events[0]
   require every position in older.events { not newer.events.has(position) }
 
-  claim rules.happened_before(older.events, newer.events, events, actions)
+  claim order.happened_before(older.events, newer.events, events, actions)
 
   prove every a in older.events {
     every b in newer.events {
-      if rules.may_undo_at(a, b, events, actions) {
-        older.events[0] < b and rules.is_uninterrupted(older.objects, older.events, events)
+      if order.may_undo_at(a, b, events, actions) {
+        older.events[0] < b and honesty.is_uninterrupted(older.objects, older.events, events)
       }
     }
   }
@@ -241,12 +243,12 @@ proof fn sentence_keeps_time_order(
   events: [Event],
   actions: Map<Text, Action>,
 ) {
-  spec clauses = rules.clauses_of(sentence)
+  spec clauses = clauses_of(sentence)
 
-  require rules.is_faithful(sentence, events, actions) and rules.is_oldest_first(sentence)
+  require honesty.is_faithful(sentence, events, actions) and order.is_oldest_first(sentence)
   require every position: Size { sentence.events.count_of(position) <= 1 }
 
-  claim rules.keeps_time_order_within(sentence, events, actions)
+  claim order.keeps_time_order_within(sentence, events, actions)
 
   prove every position: Size { times_in_clauses(clauses, position) <= 1 } by {
     clause_events_add_up(clauses, position)
@@ -254,7 +256,7 @@ proof fn sentence_keeps_time_order(
 
   prove every j in 0..clauses.size {
     every i in 0..j {
-      rules.happened_before(clauses[i].events, clauses[j].events, events, actions)
+      order.happened_before(clauses[i].events, clauses[j].events, events, actions)
     }
   } by {
     clauses_are_apart(clauses, i, j)
@@ -272,15 +274,15 @@ proof fn clauses_keep_time_order(
   require every position: Size { times_told(sentences, position) <= 1 }
 
   claim every sentence in sentences {
-    rules.keeps_time_order_within(sentence, events, actions)
+    order.keeps_time_order_within(sentence, events, actions)
   } by {
     sentence_keeps_time_order(sentence, events, actions)
   }
 }
 
 proof fn given_clauses_add_up(sentences: [Sentence], clause: Clause) {
-  claim sentences.flat_map(sentence => rules.clauses_of(sentence)).count_of(clause)
-    == rules.times_given(sentences, clause)
+  claim sentences.flat_map(sentence => clauses_of(sentence)).count_of(clause)
+    == honesty.times_given(sentences, clause)
 
   if sentences.size > 0 {
     given_clauses_add_up(sentences[..sentences.size - 1], clause)
@@ -294,7 +296,7 @@ proof fn told_groups_only_save(
   events: [Event],
   actions: Map<Text, Action>,
 ) {
-  require linking.only_regroups_to_save(
+  require links.only_regroups_to_save(
     found.map(clause => clause.events),
     by_object,
     events,
@@ -302,19 +304,19 @@ proof fn told_groups_only_save(
   )
 
   claim if are_clauses_of(found, told) {
-    linking.only_regroups_to_save(rules.groups_told(told), by_object, events, actions)
+    links.only_regroups_to_save(honesty.groups_told(told), by_object, events, actions)
   }
 
   if are_clauses_of(found, told) {
-    given = told.flat_map(sentence => rules.clauses_of(sentence))
-    prove every clause: Clause { given.count_of(clause) == rules.times_given(told, clause) } by {
+    given = told.flat_map(sentence => clauses_of(sentence))
+    prove every clause: Clause { given.count_of(clause) == honesty.times_given(told, clause) } by {
       given_clauses_add_up(told, clause)
     }
 
     prove is_permutation(given, found)
     linking.order_is_ignored(
       found.map(clause => clause.events),
-      rules.groups_told(told),
+      honesty.groups_told(told),
       by_object,
       events,
       actions,

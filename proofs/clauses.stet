@@ -6,7 +6,7 @@ spec fn can_be_told(group: [Size], events: [Event], actions: Map<Text, Action>) 
   is_complete(group, events)
     and is_ascending(group)
     and if is_sensitive_at(group[0], events, actions) {
-      is_unbroken(group, events) and rules.takes_nothing_back(group, events)
+      is_unbroken(group, events) and honesty.takes_nothing_back(group, events)
     }
 }
 

@@ -2,6 +2,8 @@
 
 part of joining
 
+import ../rules/terms
+
 pub spec fn can_join(single: Sentence, events: [Event], actions: Map<Text, Action>) -> Bool {
   actions.has(single.action)
     and (not is_sensitive(single, actions) or is_self_contained(single, events))
@@ -17,7 +19,7 @@ pub spec fn is_self_contained(single: Sentence, events: [Event]) -> Bool {
     and (every object in single.objects {
       any position in single.events { events[position].object == object }
     })
-    and rules.is_uninterrupted(single.objects, single.events, events)
+    and honesty.is_uninterrupted(single.objects, single.events, events)
 }
 
 // One sentence can tell these singles.

@@ -2,6 +2,8 @@
 
 part of sentences
 
+import ../rules/terms
+
 pub spec fn can_tell(events: [Event], actions: Map<Text, Action>, options: Options) -> Bool {
   every event in events {
     actions.has(event.action)
@@ -50,7 +52,7 @@ spec fn is_single(
     and is_ascending(single.events)
     and has_ids_of_its_events(clause_of(single), events)
     and are_actors_of(single.actors, single.events, events)
-    and rules.is_faithful_clause(single.actors, clause_of(single), events, actions)
+    and honesty.is_faithful_clause(single.actors, clause_of(single), events, actions)
     and single.text == english.sentence_text(single.actors, [clause_of(single)], actions, options)
 }
 
@@ -61,10 +63,10 @@ pub spec fn is_sound(
   actions: Map<Text, Action>,
   options: Options,
 ) -> Bool {
-  rules.is_faithful(sentence, events, actions)
-    and rules.is_oldest_first(sentence)
-    and rules.varies_its_actions(sentence, actions)
-    and rules.clauses_of(sentence).size <= options.max_clauses
+  honesty.is_faithful(sentence, events, actions)
+    and order.is_oldest_first(sentence)
+    and honesty.varies_its_actions(sentence, actions)
+    and clauses_of(sentence).size <= options.max_clauses
     and english.is_worded(sentence, actions, options)
     and ranking.can_rank(sentence, actions)
 }
@@ -72,12 +74,14 @@ pub spec fn is_sound(
 // The two lists have the same events and the same clauses.
 spec fn tell_the_same(a: [Sentence], b: [Sentence]) -> Bool {
   (every position: Size { times_told(a, position) == times_told(b, position) })
-    and every clause: Clause { rules.times_given(a, clause) == rules.times_given(b, clause) }
+    and every clause: Clause {
+      honesty.times_given(a, clause) == honesty.times_given(b, clause)
+    }
 }
 
 pub spec fn are_clauses_of(clauses: [Clause], sentences: [Sentence]) -> Bool {
   every clause: Clause {
-    rules.times_given(sentences, clause) == clauses.count_of(clause)
+    honesty.times_given(sentences, clause) == clauses.count_of(clause)
   }
 }
 
@@ -114,9 +118,9 @@ proof fn clause_is_faithful(
   require is_clause(clause, events, actions) and are_actors_of(actors, clause.events, events)
   require actions.has(clause.action)
 
-  claim rules.is_faithful_clause(actors, clause, events, actions)
+  claim honesty.is_faithful_clause(actors, clause, events, actions)
 
-  prove rules.is_true(actors, clause, events)
+  prove honesty.is_true(actors, clause, events)
 }
 
 proof fn sorting_keeps_clause_events(positions: [Size], clauses: [Clause]) {
@@ -172,11 +176,11 @@ proof fn bundles_are_all_told(
   }
 
   prove every clause: Clause {
-    rules.times_given(sentences, clause) == rules.times_given(singles, clause)
+    honesty.times_given(sentences, clause) == honesty.times_given(singles, clause)
   } by {
-    sum_by_pieces(joined, bundles, single => rules.clauses_of(single).count_of(clause))
+    sum_by_pieces(joined, bundles, single => clauses_of(single).count_of(clause))
     prove every i in 0..bundles.size {
-      rules.clauses_of(sentences[i]).count_of(clause) == rules.times_given(bundles[i], clause)
+      clauses_of(sentences[i]).count_of(clause) == honesty.times_given(bundles[i], clause)
     }
   }
 }
@@ -256,19 +260,19 @@ proof fn joined_holds_together(
   require is_built_from(sentence, bundle) and joining.is_bundle(bundle, events, actions)
   require every single in bundle { has_ids_of_its_events(clause_of(single), events) }
 
-  claim rules.holds_together(sentence, events, actions)
-  claim if ranking.is_sensitive(sentence, actions) {
-    every single in bundle { rules.have_same_ids(single.objects, sentence.objects) }
+  claim honesty.holds_together(sentence, events, actions)
+  claim if is_sensitive(sentence, actions) {
+    every single in bundle { have_same_ids(single.objects, sentence.objects) }
   }
 
   joined_has_events_of(sentence, bundle)
   prove actions.has(sentence.action)
-  prove ranking.importance(sentence, actions) == ranking.importance(bundle[0], actions)
-  prove ranking.is_sensitive(sentence, actions) == ranking.is_sensitive(bundle[0], actions)
+  prove importance(sentence, actions) == importance(bundle[0], actions)
+  prove is_sensitive(sentence, actions) == is_sensitive(bundle[0], actions)
   prove sentence.events.has(bundle[0].events[0])
-  if ranking.is_sensitive(sentence, actions) {
-    prove rules.have_same_ids(sentence.objects, bundle[0].objects)
-    prove rules.is_uninterrupted(sentence.objects, sentence.events, events)
+  if is_sensitive(sentence, actions) {
+    prove have_same_ids(sentence.objects, bundle[0].objects)
+    prove honesty.is_uninterrupted(sentence.objects, sentence.events, events)
   }
 }
 
@@ -277,10 +281,10 @@ proof fn joined_has_actors_of(sentence: Sentence, bundle: [Sentence], events: [E
     and are_actors_of(sentence.actors, sentence.events, events)
   require every single in bundle {
     are_actors_of(single.actors, single.events, events)
-      and rules.have_same_ids(single.actors, bundle[0].actors)
+      and have_same_ids(single.actors, bundle[0].actors)
   }
 
-  claim every single in bundle { rules.have_same_ids(single.actors, sentence.actors) }
+  claim every single in bundle { have_same_ids(single.actors, sentence.actors) }
 
   joined_has_events_of(sentence, bundle)
   prove every actor in sentence.actors { bundle[0].actors.has(actor) }
@@ -293,9 +297,9 @@ proof fn order_of_actors_is_ignored(
   events: [Event],
   actions: Map<Text, Action>,
 ) {
-  require rules.have_same_ids(a, b) and rules.is_faithful_clause(a, clause, events, actions)
+  require have_same_ids(a, b) and honesty.is_faithful_clause(a, clause, events, actions)
 
-  claim rules.is_faithful_clause(b, clause, events, actions)
+  claim honesty.is_faithful_clause(b, clause, events, actions)
 }
 
 // An order-sensitive bundle is already oldest first, so sorting leaves its neighbors as they are.
@@ -329,16 +333,16 @@ proof fn joined_is_sound(
   joined_holds_together(sentence, bundle, events, actions)
   joined_has_actors_of(sentence, bundle, events)
   clauses_match_singles(sentence.joined, bundle)
-  if ranking.is_sensitive(sentence, actions) { joined_is_varied(sentence.joined, bundle) }
-  prove rules.clauses_of(sentence) == sentence.joined
+  if is_sensitive(sentence, actions) { joined_is_varied(sentence.joined, bundle) }
+  prove clauses_of(sentence) == sentence.joined
   prove every single in bundle {
-    rules.is_faithful_clause(sentence.actors, clause_of(single), events, actions)
+    honesty.is_faithful_clause(sentence.actors, clause_of(single), events, actions)
   } by {
     order_of_actors_is_ignored(single.actors, sentence.actors, clause_of(single), events, actions)
   }
 
   prove every clause in sentence.joined {
-    rules.is_faithful_clause(sentence.actors, clause, events, actions)
+    honesty.is_faithful_clause(sentence.actors, clause, events, actions)
       and has_ids_of_its_events(clause, events)
       and is_ascending(clause.events)
   }

@@ -3,8 +3,8 @@
 part of skipping
 
 spec fn has_target(sentence: Sentence, target: (Int, Text), actions: Map<Text, Action>) -> Bool {
-  ranking.is_sensitive(sentence, actions)
-    and ranking.importance(sentence, actions) == target.0
+  is_sensitive(sentence, actions)
+    and importance(sentence, actions) == target.0
     and sentence.objects.has(target.1)
 }
 
@@ -100,7 +100,7 @@ spec fn is_crowded_out(
         and (every j in index + 1..sentences.size {
           if told.has(j) and not is_own(sentences[j], reader) { choice.has(sentences[j]) }
         })
-        and ranking.has_all_it_needs(choice, sentences, actions) {
+        and room.has_all_it_needs(choice, sentences, actions) {
       choice.size > limit
     }
   }
@@ -143,7 +143,7 @@ proof fn news_brings_the_rest(
 ) {
   require ranking.is_worst_first(sentences, actions)
     and are_justified(told, sentences, actions, reader)
-  require ranking.has_all_it_needs(choice, sentences, actions)
+  require room.has_all_it_needs(choice, sentences, actions)
   require every j in told { is_own(sentences[j], reader) or choice.has(sentences[j]) }
   decreases end
 
@@ -223,7 +223,7 @@ proof fn passing_over_settles(
           and (every j in index + 1..sentences.size {
             if told.has(j) and not is_own(sentences[j], reader) { choice.has(sentences[j]) }
           })
-          and ranking.has_all_it_needs(choice, sentences, actions) {
+          and room.has_all_it_needs(choice, sentences, actions) {
         choice.size > limit
       }
     } by {
@@ -246,7 +246,7 @@ proof fn start_brings_the_rest(
 ) {
   require ranking.is_worst_first(sentences, actions)
     and are_needs_of(needs, sentences, sentences.size, actions)
-  require ranking.has_all_it_needs(choice, sentences, actions)
+  require room.has_all_it_needs(choice, sentences, actions)
   require are_reached_from(start, found, needs, told) and choice.has(sentences[start])
   decreases end
 
@@ -332,8 +332,8 @@ proof fn crowded_out_cannot_fit(
     if chosen.has(j) { told.has(all[j]) }
   }
 
-  claim ranking.cannot_fit(
-    ranking.better_news(all[index], told, actions, reader) + [all[index]],
+  claim room.cannot_fit(
+    room.better_news(all[index], told, actions, reader) + [all[index]],
     all,
     actions,
     limit,
@@ -356,10 +356,8 @@ proof fn split_is_fair(
 
   claim told.size == chosen.size and is_permutation(told + left_out, all)
   claim ranking.are_best(told, left_out, all, actions, reader)
-  claim if ranking.are_distinct(all) { ranking.skips_own(told, actions, reader) }
-  claim if ranking.are_distinct(all) {
-    ranking.gives_room_by_rank(told, all, actions, limit, reader)
-  }
+  claim if ranking.are_distinct(all) { room.skips_own(told, actions, reader) }
+  claim if ranking.are_distinct(all) { room.gives_room_by_rank(told, all, actions, limit, reader) }
 
   claim every sentence in all[max(all.size - limit, 0)..] {
     is_own(sentence, reader) or told.has(sentence)
@@ -375,8 +373,8 @@ proof fn split_is_fair(
   if ranking.are_distinct(all) {
     prove every i in 0..all.size {
       if not chosen.has(i) and not is_own(all[i], reader) {
-        ranking.cannot_fit(
-          ranking.better_news(all[i], told, actions, reader) + [all[i]],
+        room.cannot_fit(
+          room.better_news(all[i], told, actions, reader) + [all[i]],
           all,
           actions,
           limit,

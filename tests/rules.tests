@@ -1,7 +1,10 @@
 // The proofs are only as good as the rules, so these try the rules on summaries made by hand.
 
-import ./activity { ClosingCount }
-import ./helpers { events_of, sample_actions }
+import activity { Clause, ClosingCount, Sentence, Summary }
+import ../helpers { events_of, sample_actions }
+import ../rules/honesty { covers_each_once, is_faithful, varies_its_actions }
+import ../rules/order { keeps_time_order, keeps_time_order_within }
+import ../rules/room { counts_least_important, has_all_it_needs }
 
 // Takes a sentence such as "Ana+Ben edit plan".
 fn sentence(words: Str, take events: List<Size>) -> Sentence {
@@ -160,4 +163,14 @@ test "a sentence can give a change twice, but not twice in a row" {
   again = sentence("Ana close a", [2])
   claim varies_its_actions(joined([closed, reopened, again], [0, 1, 2]), sample_actions())
   claim not varies_its_actions(joined([closed, again], [0, 2]), sample_actions())
+}
+
+test "a change needs the one that undid it, and nothing else" {
+  closed = sentence("Ben close a", [0])
+  reopened = sentence("Di reopen a", [1])
+  edited = sentence("Cy edit z", [2])
+  history: List<Sentence> = [copy closed, copy reopened, copy edited]
+  claim not has_all_it_needs([closed, edited], history, sample_actions())
+  claim has_all_it_needs([reopened], history, sample_actions())
+  claim has_all_it_needs([closed, reopened], history, sample_actions())
 }

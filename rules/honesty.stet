@@ -1,16 +1,7 @@
-// States what makes a summary honest. `summarize` is proved to keep these rules.
+// States what makes a summary honest: it implies nothing that didn't happen, and loses nothing.
 
-import ./activity { Action, Clause, Event, Sentence, Summary }
-import ./groups { is_ascending, is_sensitive_at }
-
-pub spec fn clauses_of(sentence: Sentence) -> [Clause] {
-  if sentence.joined.size > 0 { return sentence.joined }
-  [Clause { action: sentence.action, objects: sentence.objects, events: sentence.events }]
-}
-
-pub spec fn have_same_ids(a: [Text], b: [Text]) -> Bool {
-  (every id in a { b.has(id) }) and every id in b { a.has(id) }
-}
+import ../activity { Action, Clause, Event, Sentence, Summary }
+import ./terms { clauses_of, counted_in, have_same_ids, importance_at, is_sensitive_at }
 
 // Every combination that the clause implies is a real event, and one that comes with it.
 pub spec fn is_true(actors: [Text], clause: Clause, events: [Event]) -> Bool {
@@ -116,16 +107,6 @@ pub spec fn is_faithful(sentence: Sentence, events: [Event], actions: Map<Text, 
     }
 }
 
-// Positions are in rising order, and the clauses are oldest first by first event.
-pub spec fn is_oldest_first(sentence: Sentence) -> Bool {
-  clauses = clauses_of(sentence)
-  is_ascending(sentence.events)
-    and (every clause in clauses { clause.events.size > 0 and is_ascending(clause.events) })
-    and every j in 0..clauses.size {
-      every i in 0..j { clauses[i].events[0] <= clauses[j].events[0] }
-    }
-}
-
 // An order-sensitive sentence never gives one action twice in a row, as in "claimed and claimed".
 pub spec fn varies_its_actions(sentence: Sentence, actions: Map<Text, Action>) -> Bool {
   clauses = clauses_of(sentence)
@@ -150,118 +131,4 @@ pub spec fn covers_each_once(summary: Summary, event_count: Int) -> Bool {
     summary.sentences.flat_map(sentence => sentence.events) + counted_in(summary),
     range_list(0, event_count),
   )
-}
-
-spec fn importance_at(position: Size, events: [Event], actions: Map<Text, Action>) -> Int {
-  event = events.get(position) else return 0
-  actions.get(event.action)?.importance else 0
-}
-
-pub spec fn is_by(position: Size, actor: Text?, events: [Event]) -> Bool {
-  position < events.size and actor == events[position].actor
-}
-
-// The reader is the sentence's only actor.
-pub spec fn is_own(sentence: Sentence, reader: Text?) -> Bool {
-  reader is some(id) and every actor in sentence.actors { actor == id }
-}
-
-pub spec fn has_changed_something(
-  actor: Text?,
-  events: [Event],
-  actions: Map<Text, Action>,
-) -> Bool {
-  any position in 0..events.size {
-    is_by(position, actor, events) and is_sensitive_at(position, events, actions)
-  }
-}
-
-// With room to spare, only the skipped actor's events are counted. That needn't hold if they did
-// something order-sensitive, since somebody else's change may not fit together with theirs.
-// `ranking.wastes_no_room` covers that case too.
-pub spec fn may_leave_room(
-  summary: Summary,
-  events: [Event],
-  actions: Map<Text, Action>,
-  skipped: Text?,
-) -> Bool {
-  (every position in counted_in(summary) { is_by(position, skipped, events) })
-    or has_changed_something(skipped, events, actions)
-}
-
-// No event in the closing count is more important than one that's told, unless its actor is
-// skipped, or it's a change that may not have fit with theirs. `ranking.gives_room_by_rank` says
-// that it really didn't.
-pub spec fn counts_least_important(
-  summary: Summary,
-  events: [Event],
-  actions: Map<Text, Action>,
-  skipped: Text?,
-) -> Bool {
-  every sentence in summary.sentences {
-    every told in sentence.events {
-      every counted in counted_in(summary) {
-        importance_at(told, events, actions) >= importance_at(counted, events, actions)
-          or is_by(counted, skipped, events)
-          or (is_sensitive_at(counted, events, actions)
-            and has_changed_something(skipped, events, actions))
-      }
-    }
-  }
-}
-
-// One of these events may undo the other: they're order-sensitive, equally important and on one
-// object.
-pub spec fn may_undo_at(a: Size, b: Size, events: [Event], actions: Map<Text, Action>) -> Bool {
-  is_sensitive_at(a, events, actions)
-    and is_sensitive_at(b, events, actions)
-    and events[a].object == events[b].object
-    and importance_at(a, events, actions) == importance_at(b, events, actions)
-}
-
-// Wherever one event may undo another, all those of `earlier` happened before those of `later`.
-pub spec fn happened_before(
-  earlier: [Size],
-  later: [Size],
-  events: [Event],
-  actions: Map<Text, Action>,
-) -> Bool {
-  every a in earlier {
-    every b in later {
-      if may_undo_at(a, b, events, actions) { a < b }
-    }
-  }
-}
-
-// An object's changes are told as they happened, and only the oldest of them are left to the
-// closing count. So the last one that a reader is told is the one that stands.
-pub spec fn keeps_time_order(
-  summary: Summary,
-  events: [Event],
-  actions: Map<Text, Action>,
-) -> Bool {
-  every index, sentence in summary.sentences {
-    happened_before(counted_in(summary), sentence.events, events, actions)
-      and every before in 0..index {
-        happened_before(summary.sentences[before].events, sentence.events, events, actions)
-      }
-  }
-}
-
-// The same goes for the clauses of one sentence.
-pub spec fn keeps_time_order_within(
-  sentence: Sentence,
-  events: [Event],
-  actions: Map<Text, Action>,
-) -> Bool {
-  clauses = clauses_of(sentence)
-  every j in 0..clauses.size {
-    every i in 0..j {
-      happened_before(clauses[i].events, clauses[j].events, events, actions)
-    }
-  }
-}
-
-pub spec fn counted_in(summary: Summary) -> [Size] {
-  if summary.closing_count is some(count) { count.events[..] } else { [] }
 }

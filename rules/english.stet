@@ -1,8 +1,8 @@
 // States what a summary's text has to be, byte for byte. phrases.stet is proved to write just this,
 // so the two mustn't share a helper.
 
-import ./activity { Action, Clause, Options, Sentence }
-import ./rules { clauses_of, have_same_ids }
+import ../activity { Action, Clause, Options, Sentence }
+import ./terms { clauses_of, have_same_ids }
 
 // The text tells the sentence's own actors and clauses, and no list names or counts an id twice.
 pub spec fn is_worded(sentence: Sentence, actions: Map<Text, Action>, options: Options) -> Bool {
