@@ -118,6 +118,7 @@ pub fn summarize(
 ) -> Summary fails Problem {
   spec skipped = if options.skip_own_sentences { options.reader } else { none }
 
+  // It always ends, and fails just if an id is missing. The rules below are those of NOTES.md.
   claim terminates
   claim succeeds == every event in events {
     actions.has(event.action) and options.can_name(event.actor) and options.can_name(event.object)
@@ -125,65 +126,43 @@ pub fn summarize(
 
   claim if fails :unknown_action(id) { not actions.has(id) }
   claim if fails :unknown_name(id) { not options.can_name(id) }
+
+  // The limits are kept, and the lists have the shape that the types above describe.
   claim if succeeds { result.sentences.size <= options.max_sentences }
-  claim if succeeds and result.closing_count is some(count) {
-    count.events.size > 0 and if skipped is none { result.sentences.size == options.max_sentences }
-  }
-
-  claim if succeeds { room.skips_own(result.sentences, actions, skipped) }
-  claim if succeeds and result.sentences.size < options.max_sentences {
-    room.may_leave_room(result, events, actions, skipped)
-  }
-
-  claim if succeeds { order.is_most_important_first(result.sentences, actions) }
-  claim if succeeds { order.is_in_order(result.sentences, actions) }
   claim if succeeds {
-    room.counts_least_important(result, events, actions, skipped)
+    every sentence in result.sentences { clauses_of(sentence).size <= options.max_clauses }
   }
 
-  claim if succeeds { order.keeps_time_order(result, events, actions) }
-  claim if succeeds { honesty.covers_each_once(result, events.size) }
+  claim if succeeds and result.closing_count is some(count) { count.events.size > 0 }
+  claim if succeeds { is_ascending(counted_in(result)) }
+  claim if succeeds {
+    every sentence in result.sentences { order.is_oldest_first(sentence) }
+  }
+
+  // Rules 1, 3 and 4: each sentence is true, describes its events, and skips over nothing that
+  // matters to their order.
   claim if succeeds {
     every sentence in result.sentences { honesty.is_faithful(sentence, events, actions) }
   }
 
+  // Nor does an order-sensitive one read "claimed and claimed".
   claim if succeeds {
-    is_ascending(counted_in(result))
-      and every sentence in result.sentences { order.is_oldest_first(sentence) }
+    every sentence in result.sentences { honesty.varies_its_actions(sentence, actions) }
   }
 
-  claim if succeeds {
-    every sentence in result.sentences {
-      clauses_of(sentence).size <= options.max_clauses
-        and order.keeps_time_order_within(sentence, events, actions)
-        and honesty.varies_its_actions(sentence, actions)
-    }
+  // Rule 2: nothing is lost or told twice.
+  claim if succeeds { honesty.covers_each_once(result, events.size) }
+
+  // Rule 5, on order: what's more important is told first.
+  claim if succeeds { order.is_in_order(result.sentences, actions) }
+
+  // Rule 5, on room. Without skipping, all of it is used before anything is counted.
+  claim if succeeds and skipped is none and result.closing_count is not none {
+    result.sentences.size == options.max_sentences
   }
 
-  // With room for every sentence, the clauses are the ones that were found, whatever the options.
-  claim if succeeds and result.closing_count is none {
-    are_clauses_of(find_clauses(events, actions), result.sentences)
-  }
-
-  // Linked events never take more clauses than they would by object, and a tie is told by object.
-  claim if succeeds and result.closing_count is none {
-    links.only_regroups_to_save(
-      honesty.groups_told(result.sentences),
-      runs.group_by_object(events, actions),
-      events,
-      actions,
-    )
-  }
-
-  claim if succeeds {
-    every sentence in result.sentences { english.is_worded(sentence, actions, options) }
-  }
-
-  claim if succeeds and result.closing_count is some(count) {
-    count.text == english.count_text(count.events.size, result.sentences.size > 0, options)
-  }
-
-  // The best sentences are told, unless they're skipped, and only skipping makes room for more.
+  // The best sentences that fit are told, unless they're skipped. Without skipping, no others are,
+  // so this gives rule 10 too.
   claim if succeeds {
     room.tells_best(
       result.sentences,
@@ -193,7 +172,23 @@ pub fn summarize(
     )
   }
 
-  // Other people's news is never just counted while there's room for it, whatever the reader did.
+  // The next three say what becomes of the room that skipping frees. The reader's own sentence
+  // only gets some if it may undo one that's told.
+  claim if succeeds { room.skips_own(result.sentences, actions, skipped) }
+
+  // Somebody else's never loses its place to worse news.
+  claim if succeeds and skipped is not none {
+    room.gives_room_by_rank(
+      result.sentences,
+      find_sentences(events, actions, options),
+      actions,
+      options.max_sentences,
+      skipped,
+    )
+  }
+
+  // Nor is it counted while there's room for it. That follows from the claim above, but doesn't
+  // depend on which news is worse, so a slip in the rules on rank can't weaken it.
   claim if succeeds and skipped is not none {
     room.wastes_no_room(
       result.sentences,
@@ -204,16 +199,48 @@ pub fn summarize(
     )
   }
 
-  // Less important news only gets room that more important news can't fit in.
-  claim if succeeds and skipped is not none {
-    room.gives_room_by_rank(
-      result.sentences,
-      find_sentences(events, actions, options),
+  // Those judge the choice among whatever `find_sentences` returns. These two give rule 5's harms
+  // in terms of the caller's own events: one that's counted though there's room, and one that's
+  // counted though a less important one is told.
+  claim if succeeds and result.sentences.size < options.max_sentences {
+    room.may_leave_room(result, events, actions, skipped)
+  }
+
+  claim if succeeds {
+    room.counts_least_important(result, events, actions, skipped)
+  }
+
+  // Rules 6 and 8: the text says what the summary holds, and only the reader is "you".
+  claim if succeeds {
+    every sentence in result.sentences { english.is_worded(sentence, actions, options) }
+  }
+
+  claim if succeeds and result.closing_count is some(count) {
+    count.text == english.count_text(count.events.size, result.sentences.size > 0, options)
+  }
+
+  // Rule 7: an object's changes are told as they happened, between sentences and within each.
+  claim if succeeds { order.keeps_time_order(result, events, actions) }
+  claim if succeeds {
+    every sentence in result.sentences { order.keeps_time_order_within(sentence, events, actions) }
+  }
+
+  // Rule 9: with room for every sentence, the clauses are the same whatever the options.
+  claim if succeeds and result.closing_count is none {
+    are_clauses_of(find_clauses(events, actions), result.sentences)
+  }
+
+  // Rule 12: linked events never take more clauses than by object, and a tie is told by object.
+  claim if succeeds and result.closing_count is none {
+    links.only_regroups_to_save(
+      honesty.groups_told(result.sentences),
+      runs.group_by_object(events, actions),
+      events,
       actions,
-      options.max_sentences,
-      skipped,
     )
   }
+
+  // Rules 11 and 13 are only tested, by tests/model.tests and tests/turns_model.tests.
 
   for event in events {
     if not actions.has(event.action) { fail :unknown_action(event.action) }
@@ -246,7 +273,7 @@ pub fn summarize(
 }
 
 // Joining neither loses nor invents anything: with room for every sentence, the clauses are the
-// same for any limit on them.
+// same for any limit on them. That's rule 9.
 pub proof fn joining_keeps_clauses(
   events: [Event],
   actions: Map<Text, Action>,
@@ -262,6 +289,7 @@ pub proof fn joining_keeps_clauses(
 }
 
 // Whatever the reader is told about other people without skipping, they're still told with it.
+// That's rule 10.
 pub proof fn skipping_keeps_news(events: [Event], actions: Map<Text, Action>, options: Options) {
   claim if summarize(events, actions, Options {
     ..options,

@@ -4,9 +4,7 @@
 part proofs/ranking
 
 import ./activity { Action, Sentence }
-import ./rules/order {
-  combinations, goes_before, is_in_order, is_kept_over, is_most_important_first, object_count,
-}
+import ./rules/order { combinations, goes_before, is_in_order, is_kept_over, object_count }
 import ./rules/room {
   better_news, cannot_fit, gives_room_by_rank, is_own, may_undo, skips_own, tells_best,
   wastes_no_room,
@@ -41,7 +39,6 @@ pub fn choose(
     result.0.size == limit or every left_out in result.1 { is_own(left_out, skipped) }
   }
 
-  claim is_most_important_first(result.0, actions)
   claim every told in result.0 {
     every left_out in result.1 {
       importance(told, actions) >= importance(left_out, actions)

@@ -31,14 +31,6 @@ pub spec fn object_count(sentence: Sentence) -> Int {
   clauses_of(sentence).sum(clause => clause.objects.size)
 }
 
-pub spec fn is_most_important_first(sentences: [Sentence], actions: Map<Text, Action>) -> Bool {
-  every i in 0..sentences.size {
-    every j in i..sentences.size {
-      importance(sentences[i], actions) >= importance(sentences[j], actions)
-    }
-  }
-}
-
 // A higher rank comes first, and sentences that tie are told oldest first.
 pub spec fn is_in_order(sentences: [Sentence], actions: Map<Text, Action>) -> Bool {
   every i in 0..sentences.size {
