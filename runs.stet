@@ -132,7 +132,7 @@ fn merged_within(
   events: ProofOnly<List<Event>>,
   kind: ProofOnly<Kind>,
 ) -> List<Run> {
-  proved require are_of_kind(runs, events, kind)
+  proved require are_of_kind(runs, events, kind) and events.size <= 1 << 56
   claim are_of_kind(result, events, kind)
   claim every position: Size {
     times_in_runs(result, position) == times_in_runs(runs, position)
