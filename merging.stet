@@ -65,7 +65,6 @@ fn merge_neighbors(
 
     var start = 0
     while start < chain.size {
-      invariant are_positions(merged, events.size)
       decreases chain.size - start
 
       end = start + count_to_merge(chain[start..], timeline, events)

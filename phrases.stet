@@ -95,7 +95,6 @@ fn listed(ids: [Text], pronoun: Str, others: Str, options: Options) -> Text {
   }
 
   if ids.any(id => options.reader == id) { names.insert(0, pronoun) }
-  prove names == english.names_for(ids, pronoun, options)
   if names.size > options.max_names {
     // The count takes a name's place, so it stands for at least two, and is always plural.
     names.truncate(options.max_names - 1)

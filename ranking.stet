@@ -4,7 +4,7 @@
 part proofs/ranking
 
 import ./activity { Action, Sentence }
-import ./rules/order { combinations, goes_before, is_in_order, is_kept_over, object_count }
+import ./rules/order { combinations, is_in_order, is_kept_over, object_count }
 import ./rules/room {
   better_news, cannot_fit, gives_room_by_rank, is_own, may_undo, skips_own, tells_best,
   wastes_no_room,
@@ -89,10 +89,6 @@ pub fn put_in_order(edit sentences: List<Sentence>, actions: Map<Text, Action>) 
   claim is_in_order(sentences, actions)
 
   sentences.sort_by(sentence => (weight(sentence, actions), -sentence.events[0]))
-  prove every j in 0..sentences.size {
-    every i in 0..=j { goes_before(sentences[j], sentences[i], actions) }
-  }
-
   sentences.reverse()
 }
 

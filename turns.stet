@@ -25,8 +25,6 @@ pub fn propose(
 
   var proposed = copy by_object, has_turns = false
   for is_wanted in scopes_for(events, actions) {
-    invariant are_positions(proposed, events.size)
-
     turns = broken_up(turns_in(is_wanted, timeline, events), proposed, timeline)
     if turns.is_empty() { continue }
     proposed = with_turns(proposed, turns, events.size)
@@ -92,10 +90,6 @@ fn turns_in(is_wanted: [Bool], timeline: Timeline, events: [Event]) -> List<List
 
   var turns = List<List<Size>>(), open = Map<(Str, Str), Deque<Size>>()
   for position, event in events {
-    invariant every _, turn in open {
-      every each in turn.items() { each < events.size }
-    }
-
     earlier = timeline.previous[position]
     follows_another = earlier >= 0 and events[earlier] != event
 

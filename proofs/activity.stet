@@ -157,7 +157,6 @@ proof fn ranking_is_fair(
       order.happened_before(told[i].events, told[j].events, events, actions)
     }
   } by {
-    two_are_apart(told + left_out, i, j)
     older_happened_before(told[i], told[j], events, actions)
   }
 

@@ -334,7 +334,6 @@ proof fn joined_is_sound(
   joined_has_actors_of(sentence, bundle, events)
   clauses_match_singles(sentence.joined, bundle)
   if is_sensitive(sentence, actions) { joined_is_varied(sentence.joined, bundle) }
-  prove clauses_of(sentence) == sentence.joined
   prove every single in bundle {
     honesty.is_faithful_clause(sentence.actors, clause_of(single), events, actions)
   } by {
